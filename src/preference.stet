@@ -63,6 +63,18 @@ pub fn Preference.compare(self, a: [Standing], b: [Standing]) -> Outcome {
   }
 }
 
+// Ranks the wishes strictly, in the order that they're written. That leaves no tradeoffs, and
+// reverses no win, so sorting by it puts each site after all those that beat it.
+pub fn Preference.strictly_ranked(self) -> Preference {
+  claim result == strict_version(self)
+
+  match self {
+    :wish(wish) => :wish(wish)
+    :equal(first, second) | :ranked(first, second) =>
+      :ranked(first.strictly_ranked(), second.strictly_ranked())
+  }
+}
+
 pub spec fn mentions(preference: Preference, wish: Int) -> Bool {
   match preference {
     :wish(own) => own == wish

@@ -52,3 +52,21 @@ pub proof fn beating_is_transitive(
     if ties(second, b, c) { tied_sites_fare_alike(second, b, c, a) }
   }
 }
+
+pub spec fn strict_version(preference: Preference) -> Preference {
+  match preference {
+    :wish(wish) => :wish(wish)
+    :equal(first, second) | :ranked(first, second) =>
+      :ranked(strict_version(first), strict_version(second))
+  }
+}
+
+pub proof fn strict_version_extends(preference: Preference, a: [Standing], b: [Standing]) {
+  claim ties(strict_version(preference), a, b) == ties(preference, a, b)
+  claim if beats(preference, a, b) { beats(strict_version(preference), a, b) }
+}
+
+pub proof fn strict_version_is_total(preference: Preference, a: [Standing], b: [Standing]) {
+  spec strict = strict_version(preference)
+  claim beats(strict, a, b) or beats(strict, b, a) or (ties(strict, a, b) and ties(strict, b, a))
+}
