@@ -63,15 +63,14 @@ pub fn Preference.compare(self, a: [Standing], b: [Standing]) -> Outcome {
   }
 }
 
-// Ranks the wishes strictly, in the order that they're written. That leaves no tradeoffs, and
-// reverses no win, so sorting by it puts each site after all those that beat it.
-pub fn Preference.strictly_ranked(self) -> Preference {
-  claim result == strict_version(self)
+// Lists a site's standings in the order that the wishes are written. Sorting by that puts each site
+// after all those that beat it, and next to those that it ties.
+pub fn Preference.sort_key(self, site: [Standing]) -> List<Standing> {
+  claim result == key_of(self, site)
 
   match self {
-    :wish(wish) => :wish(wish)
-    :equal(first, second) | :ranked(first, second) =>
-      :ranked(first.strictly_ranked(), second.strictly_ranked())
+    :wish(wish) => [site[wish]]
+    :equal(first, second) | :ranked(first, second) => first.sort_key(site) + second.sort_key(site)
   }
 }
 

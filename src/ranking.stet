@@ -20,52 +20,46 @@ pub type Ranking {
 // A site is below all that beat it, and is no lower than it has to be. This is about the sites that
 // have a place so far.
 spec fn is_layered(preference: Preference, sites: [Site], places: [Place]) -> Bool {
-  places.size <= sites.size
-    and (every at in 0..places.size { is_below_its_betters(preference, sites, places, at) })
-    and (every at in 0..places.size { is_justified(preference, sites, places, at) })
+  places.size <= sites.size and every at in 0..places.size {
+    is_below_its_betters(preference, sites, places, sites[at].standings, places[at].layer)
+      and is_justified(preference, sites, places, sites[at].standings, places[at])
+  }
 }
 
 spec fn is_below_its_betters(
   preference: Preference,
   sites: [Site],
   places: [Place],
-  at: Int,
+  site: [Standing],
+  layer: Int,
 ) -> Bool {
-  require 0 <= at < places.size <= sites.size
-
-  every other in 0..places.size {
-    if beats(preference, sites[other].standings, sites[at].standings) {
-      places[other].layer < places[at].layer
-    }
+  places.size <= sites.size and every other in 0..places.size {
+    if beats(preference, sites[other].standings, site) { places[other].layer < layer }
   }
 }
 
-spec fn is_justified(preference: Preference, sites: [Site], places: [Place], at: Int) -> Bool {
-  require 0 <= at < places.size <= sites.size
-
-  winner = places[at].beaten_by else return places[at].layer == 0
-  winner < places.size
-    and places[winner].layer + 1 == places[at].layer
-    and beats(preference, sites[winner].standings, sites[at].standings)
+spec fn is_justified(
+  preference: Preference,
+  sites: [Site],
+  places: [Place],
+  site: [Standing],
+  place: Place,
+) -> Bool {
+  winner = place.beaten_by else return place.layer == 0
+  winner < places.size <= sites.size
+    and places[winner].layer + 1 == place.layer
+    and beats(preference, sites[winner].standings, site)
 }
 
 pub fn rank(preference: Preference, take sites: List<Site>) -> Ranking {
   claim is_permutation(result.sites, old sites)
   claim result.preference == preference
 
-  // Sorting by name first settles which winner is named, whatever order the sites came in.
-  sites.sort_by(site => site.name[..])
-  sort_winners_first(preference, edit sites)
+  // The name settles which of several tied sites is named as a winner, whatever order they came in.
+  sites.sort_by(site => (preference.sort_key(site.standings), site.name[..]))
+  proof sorted_has_winners_first(preference, sites)
   places = place_all(preference, sites)
   Ranking { preference, sites, places }
-}
-
-fn sort_winners_first(preference: Preference, edit sites: List<Site>) {
-  claim is_permutation(sites, old sites)
-  claim has_winners_first(preference, sites)
-
-  strict = preference.strictly_ranked()
-  sites.sort_with((a, b) => strict.compare(a.standings, b.standings) is :wins)
 }
 
 // Each site comes after all that beat it, so its place is final as soon as it's found.
@@ -75,15 +69,22 @@ fn place_all(preference: Preference, sites: [Site]) -> List<Place> {
 
   var places = List<Place>(), layers = List<List<Size>>()
   for at, site in sites {
+    invariant places.size == at and is_layered(preference, sites, places)
+    invariant is_index(preference, sites, places, layers)
+
     // Sites that tie are next to each other. Only the first needs a search, or has to be searched.
     if at > 0 and preference.compare(sites[at - 1].standings, site.standings) is :tie {
+      proof add_twin(preference, sites, places, layers)
       places.push(places[at - 1])
       continue
     }
 
-    place = find_place(preference, sites, layers, site.standings)
+    place = find_place(preference, sites, layers, site.standings, proof_only(places))
+    spec earlier_layers = layers
     if place.layer == layers.size { layers.push([]) }
     layers[place.layer].push(at)
+    proof add_place(preference, sites, places, place)
+    proof add_to_index(preference, sites, places, place, earlier_layers, layers)
     places.push(place)
   }
 
@@ -97,10 +98,22 @@ fn find_place(
   sites: [Site],
   layers: [List<Size>],
   newcomer: [Standing],
+  places: ProofOnly<List<Place>>,
 ) -> Place {
+  proved require is_layered(preference, sites, places)
+  proved require is_index(preference, sites, places, layers)
+  claim result.layer <= layers.size
+  claim is_below_its_betters(preference, sites, places, newcomer, result.layer)
+  claim is_justified(preference, sites, places, newcomer, result)
+
   var place = Place { layer: 0, beaten_by: none }, end = layers.size
   while place.layer < end {
+    invariant place.layer <= end <= layers.size
+    invariant is_below_its_betters(preference, sites, places, newcomer, end)
+    invariant is_justified(preference, sites, places, newcomer, place)
+
     middle = (place.layer + end) / 2
+    proof no_winner_here_or_below(preference, sites, places, layers, newcomer, middle)
     match layers[middle].first_where(
       at => preference.compare(sites[at].standings, newcomer) is :wins
     ) {

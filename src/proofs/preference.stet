@@ -53,20 +53,35 @@ pub proof fn beating_is_transitive(
   }
 }
 
-pub spec fn strict_version(preference: Preference) -> Preference {
+pub spec fn key_of(preference: Preference, site: [Standing]) -> [Standing] {
   match preference {
-    :wish(wish) => :wish(wish)
-    :equal(first, second) | :ranked(first, second) =>
-      :ranked(strict_version(first), strict_version(second))
+    :wish(wish) => [standing(site, wish)]
+    :equal(first, second) | :ranked(first, second) => key_of(first, site) + key_of(second, site)
   }
 }
 
-pub proof fn strict_version_extends(preference: Preference, a: [Standing], b: [Standing]) {
-  claim ties(strict_version(preference), a, b) == ties(preference, a, b)
-  claim if beats(preference, a, b) { beats(strict_version(preference), a, b) }
+proof fn first_part_decides(a: [Standing], b: [Standing], c: [Standing], d: [Standing]) {
+  require a.size == b.size, a < b
+  claim a + c < b + d
 }
 
-pub proof fn strict_version_is_total(preference: Preference, a: [Standing], b: [Standing]) {
-  spec strict = strict_version(preference)
-  claim beats(strict, a, b) or beats(strict, b, a) or (ties(strict, a, b) and ties(strict, b, a))
+proof fn second_part_decides(same: [Standing], a: [Standing], b: [Standing]) {
+  require a < b
+  claim same + a < same + b
+}
+
+pub proof fn winners_sort_first(preference: Preference, a: [Standing], b: [Standing]) {
+  claim key_of(preference, a).size == key_of(preference, b).size
+  claim if ties(preference, a, b) { key_of(preference, a) == key_of(preference, b) }
+  claim if beats(preference, a, b) { key_of(preference, a) < key_of(preference, b) }
+
+  if preference is :equal(first, second) | :ranked(first, second) {
+    winners_sort_first(first, a, b)
+    winners_sort_first(second, a, b)
+    if beats(first, a, b) {
+      first_part_decides(key_of(first, a), key_of(first, b), key_of(second, a), key_of(second, b))
+    } else if beats(second, a, b) {
+      second_part_decides(key_of(first, a), key_of(second, a), key_of(second, b))
+    }
+  }
 }
