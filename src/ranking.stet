@@ -127,12 +127,51 @@ fn find_place(
 
 // Returns the positions of each layer's sites, in order of name.
 pub fn Ranking.layers(self) -> List<List<Size>> {
+  // Each site is listed once in its own layer, and nowhere else.
+  claim lists_each_once(@places, result)
+
   var layers = List<List<Size>>()
   for at, place in @places {
+    invariant lists_each_once(@places[..at], layers)
+
     layers.grow_to(place.layer + 1, [])
     layers[place.layer].push(at)
   }
 
-  for edit layer in layers { layer.sort_by(at => @sites[at].name[..]) }
+  for layer in 0..layers.size {
+    invariant lists_each_once(@places, layers)
+
+    layers[layer].sort_by(at => @sites[at].name[..])
+  }
+
   layers
+}
+
+spec fn lists_each_once(places: [Place], layers: [List<Size>]) -> Bool {
+  (every place in places { place.layer < layers.size }) and every layer in 0..layers.size {
+    every at: Size {
+      layers[layer].count_of(at)
+        == if at < places.size and places[at].layer == layer { 1 } else { 0 }
+    }
+  }
+}
+
+// A site is in a given layer or above it exactly if no site from that layer down beats it. For
+// layer 0, that says that the top layer is all the sites that nothing beats, and no others.
+pub proof fn layers_are_peeled(ranking: Ranking, at: Size, layer: Size) {
+  require at < ranking.sites.size
+  claim (ranking.places[at].layer <= layer) == every other in 0..ranking.sites.size {
+    ranking.places[other].layer < layer
+      or not beats(ranking.preference, ranking.sites[other].standings, ranking.sites[at].standings)
+  }
+}
+
+// Two rankings of the same sites, in any orders, put each site in the same layer.
+pub proof fn input_order_is_ignored(one: Ranking, other: Ranking, at: Size, other_at: Size) {
+  require one.preference == other.preference, is_permutation(one.sites, other.sites)
+  require at < one.sites.size, other_at < other.sites.size, one.sites[at] == other.sites[other_at]
+  claim one.places[at].layer == other.places[other_at].layer
+
+  is_no_higher(one, other, at, other_at)
+  is_no_higher(other, one, other_at, at)
 }

@@ -167,3 +167,16 @@ proof fn add_to_index(
   order.ties_itself(preference, sites[places.size].standings)
   prove has_twin(preference, sites, after[place.layer], sites[places.size].standings)
 }
+
+// The chain of winners above a site in one ranking is above it in the other too.
+proof fn is_no_higher(one: Ranking, other: Ranking, at: Size, other_at: Size) {
+  require one.preference == other.preference, every site in one.sites { other.sites.has(site) }
+  require at < one.sites.size, other_at < other.sites.size, one.sites[at] == other.sites[other_at]
+  claim one.places[at].layer <= other.places[other_at].layer
+  decreases one.places[at].layer
+
+  if one.places[at].beaten_by is some(winner)
+      and other.sites.find(one.sites[winner]) is some(same) {
+    is_no_higher(one, other, winner, same)
+  }
+}
