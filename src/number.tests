@@ -1,0 +1,36 @@
+const one: i128 = 100_000_000_000_000_000_000
+
+test "a number is the same however it's spelled" {
+  expect parse(each("40", "+40", "040", "40.", "40.000", "4e1", "0.04E+03", "4000e-2")) == 40 * one
+  expect parse(each("-0.75", "-.75", "-75e-2")) == -one / 4 * 3
+  expect parse(each("0", "-0", ".0", "0e99999999999999999999")) == 0
+}
+
+test "other text is refused" {
+  expect parse(
+    each("", "-", ".", "e5", "1e", "1e+", "1e1.5", "1.2.3", "--1", "-+1", "1 000")
+  ) fails :not_a_number
+  expect parse(each("1,250", "$5", "5%", "NaN", "inf", "0x10", "٤")) fails :not_a_number
+}
+
+test "the ends of the range are exact, and nothing past them is rounded" {
+  expect parse("99999999999999999.99999999999999999999") == largest
+  expect parse("-99999999999999999.99999999999999999999") == -largest
+  expect parse(each("1e-20", "0.0000000000000000000100")) == 1
+  expect parse(
+    each("1e17", "-100000000000000000", "1e9223372036854775807", "1e99999999999999999999")
+  ) fails :too_large
+  expect parse(
+    each("1e-21", "1.000000000000000000001", "1e-99999999999999999999")
+  ) fails :too_precise
+}
+
+type Millionths = Decimal(6)
+
+test "agrees with std's decimals" (value: Millionths) {
+  expect parse(value.text()) == i128(value.units) * (one / 1_000_000)
+}
+
+test "no text panics" (text: Text) {
+  _ = parse(text) catch _ {}
+}
