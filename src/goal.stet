@@ -1,0 +1,90 @@
+// What a single wish or requirement asks of a single cell.
+import unicode
+import ./number { Number }
+import ./preference { Standing }
+
+// "Around 40" is the span from 40 to 40, and "at least 40" runs from there to the largest number.
+pub data Span { low: Number, high: Number } where low <= high
+
+pub type Aim = lowest | highest | near(Span)
+
+// A wish counts only whole steps. The finest step, of one unit, rounds nothing.
+pub type Step = Number where it > 0
+pub const exact: Step = 1
+
+// A value such as a zoning class, as it was written and as it's matched.
+pub type Label { pub readonly text: Text, pub readonly key: Text }
+
+pub fn Label.new(text: Str) -> Label { Label { text, key: unicode.name_key(text) } }
+
+// The tiers are in order, best first. `others` is the tier of every value that isn't listed.
+pub data Tiers { listed: List<List<Label>>, others: Size? }
+
+pub type Goal = figure(Aim, Step) | label(Tiers)
+
+pub type Condition =
+  | within(Span)
+  | above(Number)
+  | below(Number)
+  | one_of(List<Label>)
+  | none_of(List<Label>)
+
+pub type Unlisted {}
+
+// This is behind every standing that a filled cell can have.
+pub const blank_standing: Standing = 2 * number.largest + 1
+
+spec fn gap(a: Int, b: Int) -> Int { max(a - b, b - a) }
+
+// Whether `a` meets an aim better than `b`, in the words of the wish.
+spec fn is_better(aim: Aim, a: Number, b: Number) -> Bool {
+  match aim {
+    :lowest => a < b
+    :highest => a > b
+    :near(span) => not (span.low <= b <= span.high)
+      and (span.low <= a <= span.high
+        or min(gap(a, span.low), gap(a, span.high)) < min(gap(b, span.low), gap(b, span.high)))
+  }
+}
+
+fn figure_standing(aim: Aim, step: Step, value: Number) -> Standing {
+  claim result < blank_standing
+
+  match aim {
+    :lowest => value.floor_div(step)
+    :highest => -value.floor_div(step)
+    :near(span) => max(max(span.low - value, value - span.high), 0).floor_div(step)
+  }
+}
+
+// Without steps, a site is ahead exactly when its figure is better. Steps can turn that into a tie,
+// but they never put the worse figure ahead.
+pub proof fn standings_follow_figures(aim: Aim, step: Step, a: Number, b: Number) {
+  claim (figure_standing(aim, exact, a) < figure_standing(aim, exact, b)) == is_better(aim, a, b)
+  claim if figure_standing(aim, step, a) < figure_standing(aim, step, b) { is_better(aim, a, b) }
+}
+
+fn lists(labels: [Label], wanted: Label) -> Bool { labels.any(label => label.key == wanted.key) }
+
+// The cell must not be blank.
+pub fn Goal.standing(self, cell: Str) -> Standing {
+  match self {
+    :figure(aim, step) => figure_standing(aim, step, number.parse(cell))
+    :label(tiers) => {
+      label = Label(cell)
+      tiers.listed.find_where(tier => lists(tier, label)) else tiers.others else fail Unlisted {}
+    }
+  }
+}
+
+// A blank cell meets no condition, since nobody knows what belongs in it.
+pub fn Condition.is_met_by(self, cell: Str) -> Bool {
+  if cell.is_empty() { return false }
+  match self {
+    :within(span) => span.low <= number.parse(cell) <= span.high
+    :above(limit) => number.parse(cell) > limit
+    :below(limit) => number.parse(cell) < limit
+    :one_of(labels) => lists(labels, Label(cell))
+    :none_of(labels) => not lists(labels, Label(cell))
+  }
+}
