@@ -1,0 +1,33 @@
+fn texts(source: Str) -> List<Text> { Tokens(source).items.map(token => token.text) }
+
+test "spaces, comments and a byte-order mark are dropped" {
+  expect texts("\u{feff}a:(M-1,\u{a0}-2.5) # not this\r\nLot#4")
+    == ["a", ":", "(", "M-1", ",", "-2.5", ")", "Lot#4"]
+}
+
+test "quotes hold anything but a line break" {
+  expect texts(`"Size (acres)" "12"" main, #2"`) == ["Size (acres)", `12" main, #2`]
+  expect Tokens("a\n b \"c\nd\"") fails scan.ParseError { line: 2, column: 4, .. }
+  expect Tokens(`" "`) fails scan.ParseError { message: "these quotes are empty", .. }
+}
+
+test "a phrase is consumed whole or not at all" {
+  var tokens = Tokens("at most 5 , 6")
+  expect not tokens.eat("at least")
+  expect tokens.eat("at most")
+  expect tokens.text("a number") == "5"
+  tokens.need(",")
+  expect not tokens.eat("6 7")
+  expect tokens.written_since(0) == "at most 5,"
+}
+
+test "a keyword is a value only in quotes" {
+  var tokens = Tokens(`"over" over`)
+  expect not tokens.eat("over")
+  expect tokens.text("a value") == "over"
+  expect tokens.text("a value") fails scan.ParseError { column: 8, .. }
+}
+
+test "no text panics" (source: Text) {
+  _ = Tokens(source) catch _ {}
+}
