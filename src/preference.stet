@@ -74,7 +74,17 @@ pub fn Preference.sort_key(self, site: [Standing]) -> List<Standing> {
   }
 }
 
-pub spec fn mentions(preference: Preference, wish: Int) -> Bool {
+pub fn Preference.names_wish(self, wish: Size) -> Bool {
+  claim result == mentions(self, wish)
+
+  match self {
+    :wish(own) => own == wish
+    :equal(first, second) | :ranked(first, second) =>
+      first.names_wish(wish) or second.names_wish(wish)
+  }
+}
+
+spec fn mentions(preference: Preference, wish: Int) -> Bool {
   match preference {
     :wish(own) => own == wish
     :equal(first, second) | :ranked(first, second) =>
@@ -124,4 +134,16 @@ pub proof fn lower_priorities_only_break_ties(
 ) {
   require not ties(higher, a, b)
   claim beats(:ranked(higher, lower), a, b) == beats(higher, a, b)
+}
+
+// So the parser may group a chain of `and`, or a chain of `then`, in any way.
+pub proof fn chains_regroup(
+  x: Preference,
+  y: Preference,
+  z: Preference,
+  a: [Standing],
+  b: [Standing],
+) {
+  claim beats(:equal(:equal(x, y), z), a, b) == beats(:equal(x, :equal(y, z)), a, b)
+  claim beats(:ranked(:ranked(x, y), z), a, b) == beats(:ranked(x, :ranked(y, z)), a, b)
 }
