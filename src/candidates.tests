@@ -1,0 +1,81 @@
+const cheap = "wish cost: lowest price prefer cost"
+
+fn load(wishes: Str, sites: Str) -> Candidates { read(sites, brief.parse(wishes)) }
+
+fn problems(wishes: Str, sites: Str) -> List<Text> {
+  plan = brief.parse(wishes)
+  _ = read(sites, plan) catch e { return e.problems.map(each => "{each.line}: {each.message}") }
+  []
+}
+
+test "a spreadsheet's export is read as it is" {
+  found = load(cheap, "\u{feff}Site, PRICE\r\n\"Mill, east\", 5 \r\n,\r\n\r\nYard,2\r\n")
+  expect found.eligible.map(site => "{site.name}={site.cells[0]}") == ["Mill, east=5", "Yard=2"]
+}
+
+test "another column can name the sites" {
+  expect load("identify sites by id {cheap}", "price,id\n5,A\n").eligible[0].name == "A"
+}
+
+test "an ineligible site has every requirement that it misses, and its wishes aren't read" {
+  found = load(
+    "require acres at least 10\nrequire flood is not AE,VE\n{cheap}",
+    "site,acres,flood,price\nC,,VE,?\nA,10,X,1\nB,11,ae,\n",
+  )
+  expect found.eligible.map(site => site.name) == ["A"]
+  expect found.excluded == [
+    Excluded { name: "B", unmet: [Unmet { requirement: "flood is not AE, VE", cell: "ae" }] },
+    Excluded {
+      name: "C",
+      unmet: [
+        Unmet { requirement: "acres at least 10", cell: "" },
+        Unmet { requirement: "flood is not AE, VE", cell: "VE" },
+      ],
+    },
+  ]
+}
+
+test "`blanks last` puts a blank behind the worst figure" {
+  found = load(
+    "wish w: x around -99999999999999999.99999999999999999999 blanks last prefer w",
+    "site,x\nA,\nB,99999999999999999.99999999999999999999\n",
+  )
+  expect found.eligible[0].standings[0] > found.eligible[1].standings[0]
+}
+
+test "every bad row is reported" {
+  expect problems(
+    "require acres above 0 wish z: zone is M2 over M1 prefer z",
+    "site,acres,zone\n\"A\",1,\nB,1,R1\nC,TBD,M1\n,1,M1\nb,1,M2\n",
+  )
+    == [
+      "2: A: zone is blank. Fill it in, or end the wish `z` with `blanks last`",
+      "3: B: zone is `R1`. Add that or `others` to the wish `z`",
+      "4: C: acres is `TBD`, which isn't a plain number, such as 1250000 or -0.75",
+      "5: this site has no name",
+      "6: `b` is already on line 3",
+    ]
+}
+
+test "a file of the wrong shape is refused" {
+  expect problems(cheap, "") == ["1: expected a row of column names"]
+  expect problems(cheap, "site;price\n")
+    == ["1: no column is named `price`. The columns are `site;price`"]
+  expect problems(cheap, "site,price,Price\n") == ["1: more than one column is named `price`"]
+  expect problems(cheap, "site,price\nA,1\nB,1,000\n")[0].starts_with("3: ")
+}
+
+test "a value that no site has gets one warning" {
+  found = load(
+    "require zone is not R1, EA wish z: zone is M-2 over M1 over EA, others prefer z",
+    "site,zone\nA,M2\nB,m1\nC,R1\n",
+  )
+  expect found.warnings == ["no site has `EA` as its zone", "no site has `M-2` as its zone"]
+}
+
+test "a damaged file never panics" (position: u16, byte: Ascii?) {
+  var sites = copy "site,price\n\"A\",1e2\nB,-.5\n".bytes
+  at = Int(position) % sites.size
+  if byte is some(new) { sites[at] = new } else { sites.truncate(at) }
+  _ = problems(cheap, sites.utf8_lossy())
+}
