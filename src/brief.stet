@@ -220,12 +220,12 @@ pub fn parse(source: Str) -> Brief {
 pub fn Brief.describe(self) -> Text { describe(@preference, @wishes, none) }
 
 fn describe(part: Preference, wishes: [Wish], outer: Str?) -> Text {
-  (first, word, second) = match part {
-    :wish(wish) => return wishes[wish].name
-    :equal(first, second) => (first, "and", second)
-    :ranked(first, second) => (first, "then", second)
+  match part {
+    :wish(wish) => wishes[wish].name
+    :equal(first, second) | :ranked(first, second) => {
+      word = if part is :equal(_, _) { "and" } else { "then" }
+      text = "{describe(first, wishes, word)} {word} {describe(second, wishes, word)}"
+      if outer is some(around) and around != word { "({text})" } else { text }
+    }
   }
-
-  text = "{describe(first, wishes, word)} {word} {describe(second, wishes, word)}"
-  if outer is some(around) and around != word { "({text})" } else { text }
 }

@@ -1,0 +1,72 @@
+// Writes the layers, and the reason for each loss, for a person to read.
+import printf
+import ./brief { Brief }
+import ./candidates { Excluded }
+import ./ranking { Ranking, Site }
+import ./reasons
+
+fn shown(cell: Str) -> Str {
+  if cell.is_empty() { "blank" } else { cell }
+}
+
+// A name from a file could otherwise forge a line of the report, or send a terminal commands.
+fn as_text(lines: [Text]) -> Text {
+  lines.map(line => printf.replace_control_chars(line) + "\n").join("")
+}
+
+fn figures(plan: Brief, site: Site) -> Text {
+  List
+    .filled_by(plan.wishes.size, at => "{plan.wishes[at].name} {shown(site.cells[at])}")
+    .join(", ")
+}
+
+// Lists some wishes, each with the site's cell and then the other's.
+fn contrast(plan: Brief, wishes: [Size], site: Site, other: Site) -> Text {
+  wishes
+    .map(at => "{plan.wishes[at].name} ({shown(site.cells[at])} vs {shown(other.cells[at])})")
+    .join(", ")
+}
+
+fn wishes_ahead(site: Site, other: Site) -> List<Size> {
+  var wishes = List<Size>()
+  for at, standing in site.standings {
+    if standing < other.standings[at] { wishes.push(at) }
+  }
+
+  wishes
+}
+
+// Says why `loser` loses, and then anything that it had going for it.
+fn loss(plan: Brief, loser: Site, winner: Site) -> List<Text> {
+  deciding = reasons.deciding_wishes(plan.preference, winner.standings, loser.standings)
+  var lines: List<Text> = ["loses to {winner.name} on {contrast(plan, deciding, loser, winner)}"]
+  outranked = wishes_ahead(loser, winner)
+  if not outranked.is_empty() {
+    lines.push("is better at a lower priority: {contrast(plan, outranked, loser, winner)}")
+  }
+
+  lines
+}
+
+fn shortcomings(site: Excluded) -> Text {
+  site.unmet.map(unmet => "{unmet.requirement} (has {shown(unmet.cell)})").join("; ")
+}
+
+pub fn layers(plan: Brief, ranked: Ranking, excluded: [Excluded]) -> Text {
+  var lines: List<Text> = ["Preference: {plan.describe()}"]
+  if ranked.sites.is_empty() { lines += ["", "No site is eligible."] }
+  for index, layer in ranked.layers() {
+    lines += ["", if index == 0 { "Layer 1 (unbeaten)" } else { "Layer {index + 1}" }]
+    for at in layer {
+      site = ranked.sites[at]
+      lines.push("  {site.name}: {figures(plan, site)}")
+      if ranked.places[at].beaten_by is some(winner) {
+        for line in loss(plan, site, ranked.sites[winner]) { lines.push("    {line}") }
+      }
+    }
+  }
+
+  if not excluded.is_empty() { lines += ["", "Not eligible"] }
+  for site in excluded { lines.push("  {site.name} misses {shortcomings(site)}") }
+  as_text(lines)
+}
