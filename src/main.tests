@@ -1,5 +1,7 @@
 // These tests run the real main on a simulated machine.
+import random
 import server/scenarios { CommandResult, run_command, start_command, write_file }
+import ./model
 
 const example_wishes: [u8] = embed "../example/warehouse.wishes"
 const example_sites: [u8] = embed "../example/sites.csv"
@@ -112,5 +114,20 @@ test "a reader that goes away ends the tool with 141" with scenarios {
     process = start_command("wishes sites")
     process.close_output()
     expect process.wait_for_exit(1m) == 141
+  })
+}
+
+test "the whole report matches a plain model, in any order of rows" (seed: u32) with scenarios {
+  var rng = random.new(seed)
+  tree = model.random_tree(edit rng, 2)
+  var lots = model.random_lots(edit rng)
+  with_tool(() => {
+    write_file("wishes", model.wishes_file(tree))
+    result = run_command("wishes -", input: model.sites_file(lots))
+    expect result.exit_code == 0
+    expect result.stdout.cut('\n').1 == model.report(tree, lots)
+
+    rng.shuffle(edit lots)
+    expect run_command("wishes -", input: model.sites_file(lots)) == result
   })
 }

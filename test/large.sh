@@ -1,0 +1,33 @@
+#!/bin/sh
+# Runs large files, whose layers are known, through the built program.
+set -eu
+
+printf 'wish x: lowest x\nwish y: lowest y\nprefer x and y\n' > wishes
+
+# Takes the number of sites, awk expressions for site i's x and y, and the expected numbers of
+# layers and losers. It also checks that reversing the rows changes nothing.
+check() {
+  awk "BEGIN { print \"site,x,y\"; for (i = 0; i < $1; i++) print i \",\" ($2) \",\" ($3) }" > sites
+  awk "BEGIN { print \"site,x,y\"; for (i = $1 - 1; i >= 0; i--) print i \",\" ($2) \",\" ($3) }" > reversed
+  "$PROGRAM" wishes sites > out
+  "$PROGRAM" wishes reversed > out_reversed
+  cmp out out_reversed
+
+  found=$(awk '/^Layer/ { layers++ } /^  [0-9]/ { sites++ } /loses to/ { losers++ }
+    END { print sites + 0, layers + 0, losers + 0 }' out)
+  [ "$found" = "$1 $4 $5" ] || { echo "x = $2, y = $3: expected $1 $4 $5, but got $found"; exit 1; }
+}
+
+check 200000 i i 200000 199999                    # each site in a layer of its own
+check 200000 'i % 2' 0 2 100000                   # nearly all ties
+check 90000 'i % 300' 'int(i / 300)' 599 89999    # a grid, whose layers are its diagonals
+check 10000 i '10000 - i' 1 0                     # all tradeoffs, which is the slowest case
+
+# A long chain of wishes doesn't overflow the stack.
+awk 'BEGIN {
+  for (i = 0; i < 5000; i++) print "wish w" i ": lowest x"
+  printf "prefer w0"
+  for (i = 1; i < 5000; i++) printf " then w%d", i
+}' > wishes
+printf 'site,x\nA,2\nB,1\n' | "$PROGRAM" wishes - > out
+grep -qF 'loses to B on w0 (2 vs 1)' out
