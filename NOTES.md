@@ -18,3 +18,24 @@
 5. The order of the sites in the file never changes the answer.
 6. Every loser is shown a site that really beats it, and the wishes that really decided.
 7. A figure is never guessed, and never rounded unless a wish asks for that.
+
+## Other rules
+
+- The winner that's named is from the layer just above. If several there beat the loser, it's the
+  best on the wishes in the order that the `prefer` line has them, and then the first by name.
+- Sites in a layer, and ineligible ones, are listed by name, in byte order: `Lot 10` before `Lot 2`.
+- A site's name can't be blank or repeated.
+- Site names, column names and values match whatever their case or the spaces around them. Keywords
+  and the names of wishes have to match exactly. `is` compares text, so `4` isn't `4.0`.
+- A blank cell meets no requirement, not even `is not`. Blanks tie with each other under
+  `blanks last`. A row that's all blank is skipped.
+- A value that a wish with `over` doesn't list is an error, unless the wish has `others`.
+- A value in the wishes file that no site has gets a warning, since it may be a typo.
+- A wish that the `prefer` line leaves out is an error. It may use a wish more than once.
+- An ineligible site's cells are checked only for the requirements, and not for the wishes.
+- If any row has an error, each such row is reported and nothing is ranked.
+- Numbers are exact, with up to 17 digits before the point and 20 after it. They may have an
+  exponent, but no commas, units or currency signs. Any other number is refused.
+- Both files are UTF-8, and the CSV is separated by commas. Control characters print as U+FFFD.
+- Line breaks in a wishes file count as spaces, so a statement can run over several lines.
+  Parentheses nest fewer than 1,000 deep.
