@@ -71,6 +71,8 @@ fn place_all(preference: Preference, sites: [Site]) -> List<Place> {
   var places = List<Place>(), layers = List<List<Size>>()
   for at, site in sites {
     invariant places.size == at and is_layered(preference, sites, places)
+
+    // Searching `layers` is as good as searching all the sites that have a place.
     invariant is_index(preference, sites, places, layers)
 
     // Sites that tie are next to each other. Only the first needs a search, or has to be searched.
@@ -110,7 +112,11 @@ fn find_place(
   var place = Place { layer: 0, beaten_by: none }, end = layers.size
   while place.layer < end {
     invariant place.layer <= end <= layers.size
+
+    // Nothing from layer `end` down beats the newcomer.
     invariant is_below_its_betters(preference, sites, places, newcomer, end)
+
+    // Something just above `place` does, unless that's the top.
     invariant is_justified(preference, sites, places, newcomer, place)
 
     middle = (place.layer + end) / 2
@@ -139,11 +145,7 @@ pub fn Ranking.layers(self) -> List<List<Size>> {
     layers[place.layer].push(at)
   }
 
-  for layer in 0..layers.size {
-    invariant lists_each_once(@places, layers)
-
-    layers[layer].sort_by(at => @sites[at].name[..])
-  }
+  for layer in 0..layers.size { layers[layer].sort_by(at => @sites[at].name[..]) }
 
   layers
 }

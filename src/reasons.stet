@@ -61,10 +61,8 @@ pub proof fn reasons_are_enough(
   claim if ties(preference, winner, loser) { ties(preference, winner, improved) }
   claim if beats(preference, winner, loser) { beats(preference, winner, improved) }
 
-  order.one_outcome(preference, winner, loser)
   if preference is :equal(first, second) | :ranked(first, second) {
     order.one_outcome(first, winner, loser)
-    order.one_outcome(second, winner, loser)
     if beats(preference, winner, loser) or ties(preference, winner, loser) {
       reasons_are_enough(first, winner, loser, improved)
       if preference is :equal(_, _) or ties(first, winner, loser) {

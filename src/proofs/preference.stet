@@ -60,16 +60,6 @@ pub spec fn key_of(preference: Preference, site: [Standing]) -> [Standing] {
   }
 }
 
-proof fn first_part_decides(a: [Standing], b: [Standing], c: [Standing], d: [Standing]) {
-  require a.size == b.size, a < b
-  claim a + c < b + d
-}
-
-proof fn second_part_decides(same: [Standing], a: [Standing], b: [Standing]) {
-  require a < b
-  claim same + a < same + b
-}
-
 pub proof fn winners_sort_first(preference: Preference, a: [Standing], b: [Standing]) {
   claim key_of(preference, a).size == key_of(preference, b).size
   claim if ties(preference, a, b) { key_of(preference, a) == key_of(preference, b) }
@@ -78,10 +68,5 @@ pub proof fn winners_sort_first(preference: Preference, a: [Standing], b: [Stand
   if preference is :equal(first, second) | :ranked(first, second) {
     winners_sort_first(first, a, b)
     winners_sort_first(second, a, b)
-    if beats(first, a, b) {
-      first_part_decides(key_of(first, a), key_of(first, b), key_of(second, a), key_of(second, b))
-    } else if beats(second, a, b) {
-      second_part_decides(key_of(first, a), key_of(second, a), key_of(second, b))
-    }
   }
 }

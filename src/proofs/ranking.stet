@@ -146,8 +146,6 @@ proof fn add_twin(preference: Preference, sites: [Site], places: [Place], layers
   } by {
     order.tied_sites_fare_alike(preference, twin, newcomer, sites[other].standings)
   }
-
-  add_place(preference, sites, places, places[places.size - 1])
 }
 
 proof fn add_to_index(
@@ -165,7 +163,6 @@ proof fn add_to_index(
   claim is_index(preference, sites, places + [place], after)
 
   order.ties_itself(preference, sites[places.size].standings)
-  prove has_twin(preference, sites, after[place.layer], sites[places.size].standings)
 }
 
 // The chain of winners above a site in one ranking is above it in the other too.
