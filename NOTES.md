@@ -33,7 +33,9 @@
 - A value in the wishes file that no site has gets a warning, since it may be a typo.
 - A wish that the `prefer` line leaves out is an error. It may use a wish more than once.
 - An ineligible site's cells are checked only for the requirements, and not for the wishes.
-- If any row has an error, each such row is reported and nothing is ranked.
+- If any row has an error, each such row is reported and nothing is ranked. That includes a row with
+  too many or too few cells.
+- A file that isn't valid CSV, as with a misplaced quote, is refused at its first such mistake.
 - Numbers are exact, with up to 17 digits before the point and 20 after it. They may have an
   exponent, but no commas, units or currency signs. Any other number is refused.
 - Both files are UTF-8, and the CSV is separated by commas. Control characters print as U+FFFD.

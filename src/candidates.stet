@@ -26,13 +26,17 @@ fn one_problem(line: Int, message: Str) -> BadSites {
 }
 
 fn read_sheet(text: Str) -> Sheet {
-  var reader = csv.named_reader(text, ','), rows = List<Row>()
+  header = csv.named_reader(text, ',').names.map(name => Label(name))
+
+  // A named reader would stop at the first row of the wrong length, even a blank one.
+  var reader = csv.reader(text, ','), rows = List<Row>()
+  _ = reader.next()
   while reader.next() {
     cells = reader.row.map(cell => Text(unicode.trim(cell)))
     if cells.any(cell => not cell.is_empty()) { rows.push(Row { line: reader.line, cells }) }
   }
 
-  Sheet { header: reader.names.map(name => Label(name)), rows }
+  Sheet { header, rows }
 }
 
 fn Sheet.column(self, wanted: Label) -> Size {
@@ -130,9 +134,14 @@ pub fn read(text: Str, plan: Brief) -> Candidates {
     wishes: plan.wishes.map(wish => sheet.column(wish.column)),
   }
 
-  var found = Candidates { eligible: [], excluded: [], warnings: sheet.warnings(plan) }
+  var found = Candidates { eligible: [], excluded: [], warnings: [] }
   var problems = List<Problem>(), lines_by_name = Map<Text, Int>()
   for Row { line, cells } in sheet.rows {
+    if cells.size != sheet.header.size {
+      problems.push(Problem { line, message: "{csv.ErrorKind.wrong_cell_count.message()}" })
+      continue
+    }
+
     name = Label(cells[columns.name])
     if name.text.is_empty() {
       problems.push(Problem { line, message: "this site has no name" })
@@ -148,5 +157,6 @@ pub fn read(text: Str, plan: Brief) -> Candidates {
 
   if not problems.is_empty() { fail BadSites { problems } }
   found.excluded.sort_by(site => site.name[..])
+  found.warnings = sheet.warnings(plan)
   found
 }

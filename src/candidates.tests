@@ -57,6 +57,25 @@ test "every bad row is reported" {
     ]
 }
 
+test "a blank row is skipped, however many cells it has" {
+  found = load(cheap, "site,price,note\nA,1,\n{each("  ", ",", ", ,", ",,,,")}\nB,2,\n")
+  expect found.eligible.map(site => site.name) == ["A", "B"]
+}
+
+test "a row of the wrong length doesn't hide the other bad rows" {
+  expect problems(cheap, "site,price\nA,x\nB,1,000\nC\n,2\n") == [
+    "2: A: price is `x`, which isn't a plain number, such as 1250000 or -0.75",
+    "3: a row has a different number of cells than the header",
+    "4: a row has a different number of cells than the header",
+    "5: this site has no name",
+  ]
+}
+
+test "a misplaced quote stops the reading" {
+  expect problems(cheap, "site,price\nA,x\nB,1\"\nC,x\n")
+    == ["3: an unquoted cell contains a quote"]
+}
+
 test "a file of the wrong shape is refused" {
   expect problems(cheap, "") == ["1: expected a row of column names"]
   expect problems(cheap, "site;price\n")
