@@ -1,7 +1,7 @@
 // These tests run the real main on a simulated machine.
-import random
 import server/scenarios { CommandResult, run_command, start_command, write_file }
 import ./model
+import ./samples { Sampler }
 
 const example_wishes: [u8] = embed "../example/warehouse.wishes"
 const example_sites: [u8] = embed "../example/sites.csv"
@@ -118,16 +118,38 @@ test "a reader that goes away ends the tool with 141" with scenarios {
 }
 
 test "the whole report matches a plain model, in any order of rows" (seed: u32) with scenarios {
-  var rng = random.new(seed)
-  tree = model.random_tree(edit rng, 2)
-  var lots = model.random_lots(edit rng)
+  var sampler = Sampler(seed)
+  rules = sampler.rules()
+  var lots = sampler.lots().filter(lot => not model.is_refused(rules, lot))
   with_tool(() => {
-    write_file("wishes", model.wishes_file(tree))
-    result = run_command("wishes -", input: model.sites_file(lots))
+    write_file("wishes", sampler.wishes_file(rules))
+    result = run_command("wishes -", input: sampler.sites_file(lots))
     expect result.exit_code == 0
-    expect result.stdout.cut('\n').1 == model.report(tree, lots)
+    expect result.stdout == model.report(rules, lots)
 
-    rng.shuffle(edit lots)
-    expect run_command("wishes -", input: model.sites_file(lots)) == result
+    sampler.shuffle(edit lots)
+    expect run_command("wishes -", input: sampler.sites_file(lots)) == result
+  })
+}
+
+test "the rows that are refused are those that the model refuses" (seed: u32) with scenarios {
+  var sampler = Sampler(seed)
+  rules = sampler.rules()
+  lots = sampler.lots()
+  var expected = List<Text>()
+  for at, lot in lots {
+    if model.is_refused(rules, lot) {
+      expected.push("unbeaten: standard input:{at + 2}: {lot.name}: ")
+    }
+  }
+
+  if expected.is_empty() { return }
+  with_tool(() => {
+    write_file("wishes", sampler.wishes_file(rules))
+    result = run_command("wishes -", input: sampler.sites_file(lots))
+    expect result.exit_code == 1 and result.stdout == ""
+    messages = result.stderr.lines()
+    expect messages.size == expected.size
+    for at, start in expected { expect messages[at].starts_with(start) }
   })
 }

@@ -1,40 +1,106 @@
-// A slow, plain version of the whole program, written from SPEC.md and README.md. It calls none of
-// the program's code. main.tests compares the two on random files.
-import random
+// A slow, plain version of the whole program, written from SPEC.md, README.md and NOTES.md. It
+// calls none of the program's code. main.tests compares the two on the random cases of
+// samples.tests.
 
-// A blank price is none.
-pub data Lot { name: Text, miles: Int, acres: Int, zone: Text, price: Int? }
+// A figure is a count of some unit, such as a hundredth, which is the same throughout a case.
+// A label is in capitals.
+pub type Value = blank | figure(Int) | label(Text)
 
-pub table Wish | definition: Str {
-  near         | "lowest miles"
-  size         | "acres around 3"
-  room         | "highest acres in steps of 2"
-  zone         | "zone is M2 over M1, MX over others"
-  cost         | "price at most 1 blanks last"
-}
+// `written` is how the file spells the value.
+pub data Cell { value: Value, written: Text }
+pub data Lot { name: Text, cells: List<Cell> }
+
+pub type Check =
+  | at_least(Int)
+  | at_most(Int)
+  | between(Int, Int)
+  | above(Int)
+  | below(Int)
+  | among(List<Text>)
+  | not_among(List<Text>)
+
+// `in_order` has the groups of an `over` list, one of which may hold the word "others".
+pub type Kind = lowest | highest | around(Int) | meeting(Check) | in_order(List<List<Text>>)
+
+pub data Requirement { column: Size, check: Check, written: Text }
+
+pub data Wish { name: Text, column: Size, kind: Kind, step: Int?, blanks_last: Bool, written: Text }
 
 pub type Tree = one(Wish) | equals(List<Tree>) | priorities(List<Tree>)
 
+pub data Rules { requirements: List<Requirement>, wishes: List<Wish>, tree: Tree }
+
+fn passes(value: Value, check: Check) -> Bool {
+  match check {
+    :at_least(low) => value is :figure(n) and n >= low
+    :at_most(high) => value is :figure(n) and n <= high
+    :between(low, high) => value is :figure(n) and low <= n <= high
+    :above(low) => value is :figure(n) and n > low
+    :below(high) => value is :figure(n) and n < high
+    :among(labels) => value is :label(own) and labels.has(own)
+    :not_among(labels) => value is :label(own) and not labels.has(own)
+  }
+}
+
+fn missed(rules: Rules, lot: Lot) -> List<Requirement> {
+  rules.requirements.filter(each => not passes(lot.cells[each.column].value, each.check))
+}
+
+// Walks away from a figure, both ways, until the check passes.
+fn distance(figure: Int, check: Check) -> Int {
+  var far = 0
+  while not passes(:figure(figure - far), check) and not passes(:figure(figure + far), check) {
+    far += 1
+  }
+
+  far
+}
+
+fn rounded(amount: Int, step: Int?) -> Int {
+  var left = amount
+  while left % (step else 1) != 0 { left -= 1 }
+  left
+}
+
+fn is_better_figure(wish: Wish, a: Int, b: Int) -> Bool {
+  match wish.kind {
+    :lowest => rounded(a, wish.step) < rounded(b, wish.step)
+    :highest => rounded(a, wish.step) > rounded(b, wish.step)
+    :around(target) =>
+      rounded((a - target).abs(), wish.step) < rounded((b - target).abs(), wish.step)
+    :meeting(check) =>
+      rounded(distance(a, check), wish.step) < rounded(distance(b, check), wish.step)
+    :in_order(_) => panic("this wish is about labels")
+  }
+}
+
+fn is_better_label(wish: Wish, a: Str, b: Str) -> Bool {
+  if wish.kind is :meeting(check) {
+    return passes(:label(a), check) and not passes(:label(b), check)
+  }
+
+  :in_order(groups) = wish.kind else panic("this wish is about figures")
+  [first, second] = [a, b].map(
+    label => Text(if groups.any(group => group.has(label)) { label } else { "others" })
+  ) else panic("there are two")
+  group =
+    groups.first_where(group => group.has(first) or group.has(second)) else panic("both are listed")
+  not group.has(second)
+}
+
 fn is_better(wish: Wish, a: Lot, b: Lot) -> Bool {
-  match wish {
-    :near => a.miles < b.miles
-    :size => (a.acres - 3).abs() < (b.acres - 3).abs()
-    :room => a.acres / 2 > b.acres / 2
-    :zone => (a.zone == "M2" and b.zone != "M2") or (a.zone[0] == 'M' and b.zone[0] != 'M')
-    :cost => a.price is some(own) and (b.price is none or (b.price else 0) > max(own, 1))
+  match (a.cells[wish.column].value, b.cells[wish.column].value) {
+    (:figure(own), :figure(other)) => is_better_figure(wish, own, other)
+    (:label(own), :label(other)) => is_better_label(wish, own, other)
+    (own, other) => own is not :blank and other is :blank
   }
 }
 
-fn cell(wish: Wish, lot: Lot) -> Text {
-  match wish {
-    :near => "{lot.miles}"
-    :size | :room => "{lot.acres}"
-    :zone => lot.zone
-    :cost => if lot.price is some(price) { "{price}" } else { "blank" }
-  }
+fn cell(column: Size, lot: Lot) -> Text {
+  if lot.cells[column].value is :blank { "blank" } else { lot.cells[column].written }
 }
 
-fn leaves(tree: Tree) -> List<Wish> {
+pub fn leaves(tree: Tree) -> List<Wish> {
   match tree {
     :one(wish) => [wish]
     :equals(parts) | :priorities(parts) => parts.flat_map(part => leaves(part))
@@ -66,12 +132,13 @@ fn wins_by(tree: Tree, a: Lot, b: Lot) -> List<Wish> {
 }
 
 fn contrast(wishes: [Wish], loser: Lot, winner: Lot) -> Text {
-  wishes.map(wish => "{wish.name} ({cell(wish, loser)} vs {cell(wish, winner)})").join(", ")
+  wishes
+    .map(wish => "{wish.name} ({cell(wish.column, loser)} vs {cell(wish.column, winner)})")
+    .join(", ")
 }
 
-fn used_wishes(tree: Tree) -> List<Wish> { Wish.all.filter(wish => leaves(tree).has(wish)) }
-
-fn loss(tree: Tree, loser: Lot, above: [Lot]) -> Text {
+fn loss(rules: Rules, loser: Lot, above: [Lot]) -> Text {
+  tree = rules.tree
   winners = above.filter(lot => not wins_by(tree, lot, loser).is_empty())
   winner = winners.first_where(lot => winners.all(rival => {
     wish = first_difference(tree, lot, rival) else return true
@@ -80,7 +147,7 @@ fn loss(tree: Tree, loser: Lot, above: [Lot]) -> Text {
 
   var text =
     "    loses to {winner.name} on {contrast(wins_by(tree, winner, loser), loser, winner)}\n"
-  ahead = used_wishes(tree).filter(wish => is_better(wish, loser, winner))
+  ahead = rules.wishes.filter(wish => is_better(wish, loser, winner))
   if not ahead.is_empty() {
     text += "    is better at a lower priority: {contrast(ahead, loser, winner)}\n"
   }
@@ -88,77 +155,62 @@ fn loss(tree: Tree, loser: Lot, above: [Lot]) -> Text {
   text
 }
 
-// Returns all of the report but its first line.
-pub fn report(tree: Tree, lots: [Lot]) -> Text {
+// Parentheses are only where `and` and `then` meet.
+fn heading(tree: Tree) -> Text {
+  match tree {
+    :one(wish) => wish.name
+    :equals(parts) => parts
+      .map(part => if part is :priorities(_) { "({heading(part)})" } else { heading(part) })
+      .join(" and ")
+    :priorities(parts) => parts
+      .map(part => if part is :equals(_) { "({heading(part)})" } else { heading(part) })
+      .join(" then ")
+  }
+}
+
+pub fn report(rules: Rules, lots: [Lot]) -> Text {
   by_name = lots.sorted_by(lot => lot.name[..])
-  var left = by_name.filter(lot => lot.miles < 3), above = List<Lot>(), number = 0
-  var text = if left.is_empty() { "\nNo site is eligible.\n" } else { "" }
+  var left = by_name.filter(lot => missed(rules, lot).is_empty()), above = List<Lot>(), number = 0
+  var text = "Preference: {heading(rules.tree)}\n"
+  if left.is_empty() { text += "\nNo site is eligible.\n" }
   while not left.is_empty() {
-    layer = left.filter(lot => left.all(rival => wins_by(tree, rival, lot).is_empty()))
+    layer = left.filter(lot => left.all(rival => wins_by(rules.tree, rival, lot).is_empty()))
     number += 1
     text += if number == 1 { "\nLayer 1 (unbeaten)\n" } else { "\nLayer {number}\n" }
     for lot in layer {
-      figures = used_wishes(tree).map(wish => "{wish.name} {cell(wish, lot)}")
+      figures = rules.wishes.map(wish => "{wish.name} {cell(wish.column, lot)}")
       text += "  {lot.name}: {figures.join(", ")}\n"
-      if number > 1 { text += loss(tree, lot, above) }
+      if number > 1 { text += loss(rules, lot, above) }
     }
 
     left.retain(lot => not layer.has(lot))
     above = layer
   }
 
-  far = by_name.filter(lot => lot.miles >= 3)
-  if not far.is_empty() { text += "\nNot eligible\n" }
-  for lot in far {
-    text += "  {lot.name} misses miles below 3 (has {lot.miles})\n"
+  ineligible = by_name.filter(lot => not missed(rules, lot).is_empty())
+  if not ineligible.is_empty() { text += "\nNot eligible\n" }
+  for lot in ineligible {
+    misses = missed(rules, lot).map(each => "{each.written} (has {cell(each.column, lot)})")
+    text += "  {lot.name} misses {misses.join("; ")}\n"
   }
 
   text
 }
 
-fn written(tree: Tree) -> Text {
-  match tree {
-    :one(wish) => wish.name
-    :equals(parts) => "({parts.map(part => written(part)).join(" and ")})"
-    :priorities(parts) => "({parts.map(part => written(part)).join(" then ")})"
+fn can_judge(wish: Wish, value: Value) -> Bool {
+  match value {
+    :blank => wish.blanks_last
+    :figure(_) => true
+    :label(own) => if wish.kind is :in_order(groups) {
+      groups.any(group => group.has(own) or group.has("others"))
+    } else {
+      true
+    }
   }
 }
 
-pub fn wishes_file(tree: Tree) -> Text {
-  wishes = used_wishes(tree).map(wish => "wish {wish.name}: {wish.definition}\n")
-  "require miles below 3\n{wishes.join("")}prefer {written(tree)}\n"
-}
-
-pub fn sites_file(lots: [Lot]) -> Text {
-  var text = "site,miles,acres,zone,price\n"
-  for lot in lots {
-    price = if lot.price is some(known) { "{known}" } else { "" }
-    text += "{lot.name},{lot.miles},{lot.acres},{lot.zone},{price}\n"
-  }
-
-  text
-}
-
-pub fn random_tree(edit rng: random.Rng, depth: Int) -> Tree {
-  if depth == 0 or rng.below(5) == 0 { return :one(Wish.all[rng.below(Wish.all.size)]) }
-  var parts = List<Tree>()
-  for _ in 0..2 + rng.below(2) { parts.push(random_tree(edit rng, depth - 1)) }
-  if rng.below(2) == 0 { :equals(parts) } else { :priorities(parts) }
-}
-
-// Each column has few values, so that ties are common.
-pub fn random_lots(edit rng: random.Rng) -> List<Lot> {
-  zones = ["M2", "M1", "MX", "C3", "R1"]
-  var lots = List<Lot>()
-  for number in 0..rng.below(16) {
-    lots.push(Lot {
-      name: "Lot {number}",
-      miles: rng.below(4),
-      acres: rng.below(6),
-      zone: zones[rng.below(zones.size)],
-      price: if rng.below(5) == 0 { none } else { rng.below(4) },
-    })
-  }
-
-  lots
+// Whether a row is an error, which stops the whole file from being ranked.
+pub fn is_refused(rules: Rules, lot: Lot) -> Bool {
+  missed(rules, lot).is_empty()
+    and rules.wishes.any(wish => not can_judge(wish, lot.cells[wish.column].value))
 }
