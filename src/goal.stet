@@ -47,8 +47,20 @@ spec fn is_better(aim: Aim, a: Number, b: Number) -> Bool {
   }
 }
 
+// What steps round: the figure itself, or its distance from the target.
+spec fn measure(aim: Aim, value: Number) -> Int {
+  :near(span) = aim else return value
+  if span.low <= value <= span.high { 0 } else { min(gap(value, span.low), gap(value, span.high)) }
+}
+
+// Step 0 runs from 0 up to the step's size, which begins step 1. Step -1 is the one below 0.
+spec fn is_in_step(amount: Int, step: Int, count: Int) -> Bool {
+  count * step <= amount < (count + 1) * step
+}
+
 fn figure_standing(aim: Aim, step: Step, value: Number) -> Standing {
   claim result < blank_standing
+  claim is_in_step(measure(aim, value), step, if aim is :highest { -result } else { result })
 
   match aim {
     :lowest => value.floor_div(step)
@@ -62,6 +74,22 @@ fn figure_standing(aim: Aim, step: Step, value: Number) -> Standing {
 pub proof fn standings_follow_figures(aim: Aim, step: Step, a: Number, b: Number) {
   claim (figure_standing(aim, exact, a) < figure_standing(aim, exact, b)) == is_better(aim, a, b)
   claim if figure_standing(aim, step, a) < figure_standing(aim, step, b) { is_better(aim, a, b) }
+}
+
+// Two figures tie exactly when they're in the same step. Otherwise the better one is ahead.
+pub proof fn only_a_shared_step_ties(aim: Aim, step: Step, a: Number, b: Number, count: i128) {
+  require is_in_step(measure(aim, a), step, count)
+
+  spec is_shared = is_in_step(measure(aim, b), step, count)
+  claim (figure_standing(aim, step, a) == figure_standing(aim, step, b)) == is_shared
+  claim (figure_standing(aim, step, a) < figure_standing(aim, step, b))
+    == (is_better(aim, a, b) and not is_shared)
+}
+
+// So rounding never hides an advantage of a whole step or more.
+pub proof fn a_whole_step_always_counts(aim: Aim, step: Step, a: Number, b: Number) {
+  require is_better(aim, a, b), gap(measure(aim, a), measure(aim, b)) >= step
+  claim figure_standing(aim, step, a) < figure_standing(aim, step, b)
 }
 
 fn lists(labels: [Label], wanted: Label) -> Bool { labels.any(label => label.key == wanted.key) }
