@@ -75,33 +75,36 @@ fn read_requirement(edit tokens: Tokens) -> Requirement {
 
 // Reads what follows `is` in a wish, such as `M2 over M1, MX over others`.
 fn read_tiers(edit tokens: Tokens) -> Tiers {
-  if tokens.eat("not") {
-    return Tiers { listed: [[], read_labels(edit tokens)], others: 0 }
-  }
+  if tokens.eat("not") { return Tiers([[], read_labels(edit tokens)], others: 0) }
 
-  var tiers = Tiers { listed: [[]], others: none }, seen = Set<Text>()
+  var listed: List<List<Label>> = [[]], others: Size? = none, seen = Set<Text>()
   loop {
+    invariant goal.are_apart(listed)
+    invariant every labels in listed {
+      every label in labels { seen.has(label.key) }
+    }
+
     start = tokens.at
-    tier = tiers.listed.size - 1
+    tier = listed.size - 1
     if tokens.eat("others") {
-      if tiers.others is not none { fail tokens.error(start, "`others` is listed twice") }
-      tiers.others = tier
+      if others is not none { fail tokens.error(start, "`others` is listed twice") }
+      others = tier
     } else {
       label = Label(tokens.text("a value"))
       if not seen.add(label.key) { fail tokens.error(start, "`{label.text}` is listed twice") }
-      tiers.listed[tier].push(label)
+      listed[tier].push(label)
     }
 
-    if tokens.eat("over") { tiers.listed.push([]) } else if not tokens.eat(",") { break }
+    if tokens.eat("over") { listed.push([]) } else if not tokens.eat(",") { break }
   }
 
   // `sewer is yes` is short for `sewer is yes over others`.
-  if tiers.listed.size == 1 {
-    if tiers.others is not none { fail tokens.expected("`over`") }
-    tiers.others = 1
+  if listed.size == 1 {
+    if others is not none { fail tokens.expected("`over`") }
+    others = 1
   }
 
-  tiers
+  Tiers(listed, others)
 }
 
 fn read_figure(edit tokens: Tokens, aim: Aim) -> Goal {

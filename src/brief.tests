@@ -31,11 +31,11 @@ test "each kind of wish" {
   expect goal_of("x at most 0")
     == :figure(:near(Span { low: -number.largest, high: 0 }), goal.exact)
   expect goal_of("x is A over B, C")
-    == :label(Tiers { listed: [[Label("A")], [Label("B"), Label("C")]], others: none })
+    == :label(Tiers([[Label("A")], [Label("B"), Label("C")]], others: none))
   expect goal_of("x is A over others over B")
-    == :label(Tiers { listed: [[Label("A")], [], [Label("B")]], others: 1 })
-  expect goal_of("x is A") == :label(Tiers { listed: [[Label("A")]], others: 1 })
-  expect goal_of("x is not A") == :label(Tiers { listed: [[], [Label("A")]], others: 0 })
+    == :label(Tiers([[Label("A")], [], [Label("B")]], others: 1))
+  expect goal_of("x is A") == :label(Tiers([[Label("A")]], others: 1))
+  expect goal_of("x is not A") == :label(Tiers([[], [Label("A")]], others: 0))
   expect parse("wish w: x is A over B blanks last prefer w").wishes[0].blanks_last
 }
 

@@ -90,6 +90,12 @@ fn meets(requirement: Requirement, cell: Str) -> Bool {
 }
 
 fn standing_on(wish: Wish, cell: Str) -> Standing {
+  // A blank is refused unless the wish says `blanks last`.
+  claim if cell.is_empty() { succeeds == wish.blanks_last }
+  claim if not cell.is_empty() {
+    if wish.goal.standing(cell) returns standing { succeeds and result == standing } else { fails }
+  }
+
   if cell.is_empty() {
     if wish.blanks_last { return goal.blank_standing }
     fail BadCell {
@@ -105,6 +111,12 @@ fn standing_on(wish: Wish, cell: Str) -> Standing {
       }
     }
   }
+}
+
+// Under `blanks last`, a blank is behind every figure and every value, listed or not.
+pub proof fn blanks_come_last(wish: Wish, cell: Str) {
+  require wish.blanks_last, not cell.is_empty()
+  claim if standing_on(wish, cell) returns filled { filled < standing_on(wish, "") }
 }
 
 // Where the brief's name, requirements and wishes are in a row.

@@ -18,7 +18,37 @@ pub type Label { pub readonly text: Text, pub readonly key: Text }
 pub fn Label.new(text: Str) -> Label { Label { text, key: unicode.name_key(text) } }
 
 // The tiers are in order, best first. `others` is the tier of every value that isn't listed.
-pub data Tiers { listed: List<List<Label>>, others: Size? }
+pub type Tiers { pub readonly listed: List<List<Label>>, pub readonly others: Size? }
+  claim are_apart(@listed)
+
+pub spec fn is_among(labels: [Label], key: Str) -> Bool {
+  any label in labels { label.key == key }
+}
+
+// No value is in two tiers.
+pub spec fn are_apart(listed: [List<Label>]) -> Bool {
+  every later in 0..listed.size {
+    every earlier in 0..later {
+      every label in listed[later] { not is_among(listed[earlier], label.key) }
+    }
+  }
+}
+
+pub fn Tiers.new(take listed: List<List<Label>>, others: Size?) -> Tiers {
+  proved require are_apart(listed)
+
+  Tiers { listed, others }
+}
+
+// Whether a value belongs in a tier, by being listed there or by being one of the others.
+spec fn is_in_tier(tiers: Tiers, key: Str, tier: Int) -> Bool {
+  (0 <= tier < tiers.listed.size and is_among(tiers.listed[tier], key))
+    or (tiers.others is some(others) and others == tier and not is_listed(tiers, key))
+}
+
+spec fn is_listed(tiers: Tiers, key: Str) -> Bool {
+  any labels in tiers.listed { is_among(labels, key) }
+}
 
 pub type Goal = figure(Aim, Step) | label(Tiers)
 
@@ -96,6 +126,23 @@ fn lists(labels: [Label], wanted: Label) -> Bool { labels.any(label => label.key
 
 // The cell must not be blank.
 pub fn Goal.standing(self, cell: Str) -> Standing {
+  claim if succeeds { result < blank_standing }
+
+  // A cell is refused only if it isn't a number, or if no tier has a place for it.
+  claim if self is :figure(aim, step) {
+    if number.parse(cell) returns value {
+      succeeds and result == figure_standing(aim, step, value)
+    } else {
+      fails
+    }
+  }
+
+  claim if self is :label(tiers) {
+    succeeds == (is_listed(tiers, unicode.name_key(cell)) or tiers.others is not none)
+  }
+
+  claim if succeeds and self is :label(tiers) { is_in_tier(tiers, unicode.name_key(cell), result) }
+
   match self {
     :figure(aim, step) => figure_standing(aim, step, number.parse(cell))
     :label(tiers) => {
@@ -103,6 +150,17 @@ pub fn Goal.standing(self, cell: Str) -> Standing {
       tiers.listed.find_where(tier => lists(tier, label)) else tiers.others else fail Unlisted {}
     }
   }
+}
+
+// A value that's earlier in an `over` list is ahead of a later one, and those in one tier tie.
+// That goes for `others` too, wherever it is in the list.
+pub proof fn earlier_values_are_ahead(tiers: Tiers, a: Str, b: Str, a_tier: Size, b_tier: Size) {
+  require is_in_tier(tiers, unicode.name_key(a), a_tier),
+    is_in_tier(tiers, unicode.name_key(b), b_tier)
+
+  spec wanted = Goal.label(tiers)
+  claim (wanted.standing(a) < wanted.standing(b)) == (a_tier < b_tier)
+  claim (wanted.standing(a) == wanted.standing(b)) == (a_tier == b_tier)
 }
 
 // A blank cell meets no condition, since nobody knows what belongs in it.

@@ -27,8 +27,8 @@ test "steps round the figure or its distance down" {
 
 test "labels follow their tiers, whatever their case" {
   listed: List<List<Label>> = [[Label("M2")], [], [Label("R1"), Label("Ré")]]
-  expect ordered(:label(Tiers { listed, others: 1 }), "RÉ C3 m2 r1 AG") == "m2 C3=AG RÉ=r1"
-  expect Goal.label(Tiers { listed, others: none }).standing("C3") fails Unlisted {}
+  expect ordered(:label(Tiers(listed, others: 1)), "RÉ C3 m2 r1 AG") == "m2 C3=AG RÉ=r1"
+  expect Goal.label(Tiers(listed, others: none)).standing("C3") fails Unlisted {}
 }
 
 test "a span includes its ends, and above and below don't" {
