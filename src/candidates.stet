@@ -39,7 +39,16 @@ fn read_sheet(text: Str) -> Sheet {
   Sheet { header, rows }
 }
 
+// Whether the column at a position has the wanted name, and no other column does.
+spec fn is_column(header: [Label], at: Size, wanted: Label) -> Bool {
+  at < header.size
+    and every other in 0..header.size { (header[other].key == wanted.key) == (other == at) }
+}
+
 fn Sheet.column(self, wanted: Label) -> Size {
+  claim succeeds == (@header.count(name => name.key == wanted.key) == 1)
+  claim if succeeds { is_column(@header, result, wanted) }
+
   if @header.count(name => name.key == wanted.key) > 1 {
     fail one_problem(1, "more than one column is named `{wanted.text}`")
   }
@@ -122,30 +131,124 @@ pub proof fn blanks_come_last(wish: Wish, cell: Str) {
 // Where the brief's name, requirements and wishes are in a row.
 type Columns { name: Size, requirements: List<Size>, wishes: List<Size> }
 
+// Each requirement and each wish reads the column that it names.
+spec fn are_columns(header: [Label], columns: Columns, plan: Brief) -> Bool {
+  (if plan.name_column is some(wanted) {
+    is_column(header, columns.name, wanted)
+  } else {
+    columns.name == 0
+  })
+    and columns.requirements.size == plan.requirements.size
+    and columns.wishes.size == plan.wishes.size
+    and (every at, requirement in plan.requirements {
+      is_column(header, columns.requirements[at], requirement.column)
+    })
+    and every at, wish in plan.wishes { is_column(header, columns.wishes[at], wish.column) }
+}
+
+fn Sheet.columns(self, plan: Brief) -> Columns {
+  claim if succeeds { are_columns(@header, result, plan) }
+
+  if @header.is_empty() { fail one_problem(1, "expected a row of column names") }
+  Columns {
+    name: if plan.name_column is some(column) { @column(column) } else { 0 },
+    requirements: plan.requirements.map(requirement => @column(requirement.column)),
+    wishes: plan.wishes.map(wish => @column(wish.column)),
+  }
+}
+
+spec fn name_of(columns: Columns, row: [Text]) -> Str { row.get(columns.name) else "" }
+
+// The cell that a requirement or a wish reads, given its position in the brief.
+spec fn cell_of(positions: [Size], at: Int, row: [Text]) -> Str {
+  column = positions.get(at) else return ""
+  row.get(column) else ""
+}
+
+spec fn is_met(plan: Brief, columns: Columns, row: [Text], at: Int) -> Bool {
+  plan.requirements.get(at) is some(requirement)
+    and goal.satisfies(cell_of(columns.requirements, at, row), requirement.condition)
+}
+
+spec fn is_eligible(plan: Brief, columns: Columns, row: [Text]) -> Bool {
+  every at in 0..plan.requirements.size { is_met(plan, columns, row, at) }
+}
+
+// Whether each cell that matters can be read. An ineligible site's wishes don't matter.
+spec fn is_readable(plan: Brief, columns: Columns, row: [Text]) -> Bool {
+  (every at, requirement in plan.requirements {
+    goal.can_check(cell_of(columns.requirements, at, row), requirement.condition)
+  })
+    and if is_eligible(plan, columns, row) {
+      every at, wish in plan.wishes { standing_on(wish, cell_of(columns.wishes, at, row)) succeeds }
+    }
+}
+
+// The site has the row's name and cells, and each standing comes from the cell that's shown for it.
+spec fn is_site_of(plan: Brief, columns: Columns, row: [Text], site: Site) -> Bool {
+  site.name == name_of(columns, row)
+    and site.cells.size == plan.wishes.size
+    and site.standings.size == plan.wishes.size
+    and every at, wish in plan.wishes {
+      site.cells[at] == cell_of(columns.wishes, at, row)
+        and standing_on(wish, site.cells[at]) returns standing
+        and standing == site.standings[at]
+    }
+}
+
+// Whether `unmet` has just what the row misses of the first `count` requirements, in order.
+spec fn lists_misses(
+  plan: Brief,
+  columns: Columns,
+  row: [Text],
+  count: Int,
+  unmet: [Unmet],
+) -> Bool {
+  missed = range_list(0, count).filter(at => not is_met(plan, columns, row, at))
+  unmet.size == missed.size and every index, at in missed {
+    plan.requirements.get(at)?.written == unmet[index].requirement
+      and cell_of(columns.requirements, at, row) == unmet[index].cell
+  }
+}
+
+spec fn is_exclusion_of(plan: Brief, columns: Columns, row: [Text], site: Excluded) -> Bool {
+  site.name == name_of(columns, row)
+    and lists_misses(plan, columns, row, plan.requirements.size, site.unmet)
+}
+
+type Verdict = eligible(Site) | excluded(Excluded)
+
 // An ineligible site's wishes aren't read, so their cells may hold anything.
-fn Candidates.add(edit self, plan: Brief, columns: Columns, row: [Text]) {
+fn judge(plan: Brief, columns: Columns, row: [Text]) -> Verdict {
+  proved require columns.wishes.size == plan.wishes.size
+  claim succeeds == is_readable(plan, columns, row)
+  claim if succeeds { (result is :eligible(_)) == is_eligible(plan, columns, row) }
+  claim if succeeds and result is :eligible(site) { is_site_of(plan, columns, row, site) }
+  claim if succeeds and result is :excluded(site) { is_exclusion_of(plan, columns, row, site) }
+
   name = row[columns.name]
   var unmet = List<Unmet>()
   for at, requirement in plan.requirements {
+    invariant lists_misses(plan, columns, row, at, unmet)
+    invariant unmet.is_empty() == every done in 0..at { is_met(plan, columns, row, done) }
+
+    invariant every done in 0..at {
+      goal.can_check(cell_of(columns.requirements, done, row), plan.requirements[done].condition)
+    }
+
     cell = row[columns.requirements[at]]
     if not meets(requirement, cell) { unmet.push(Unmet { requirement: requirement.written, cell }) }
   }
 
-  if not unmet.is_empty() { return @excluded.push(Excluded { name, unmet }) }
+  if not unmet.is_empty() { return :excluded(Excluded { name, unmet }) }
   cells = columns.wishes.map(at => row[at])
   standings = List.filled_by(cells.size, at => standing_on(plan.wishes[at], cells[at]))
-  @eligible.push(Site { name, standings, cells })
+  :eligible(Site { name, standings, cells })
 }
 
 pub fn read(text: Str, plan: Brief) -> Candidates {
   sheet = read_sheet(text) catch e { fail one_problem(e.line, "{e.kind.message()}") }
-  if sheet.header.is_empty() { fail one_problem(1, "expected a row of column names") }
-  columns = Columns {
-    name: if plan.name_column is some(column) { sheet.column(column) } else { 0 },
-    requirements: plan.requirements.map(requirement => sheet.column(requirement.column)),
-    wishes: plan.wishes.map(wish => sheet.column(wish.column)),
-  }
-
+  columns = sheet.columns(plan)
   var found = Candidates { eligible: [], excluded: [], warnings: [] }
   var problems = List<Problem>(), lines_by_name = Map<Text, Int>()
   for Row { line, cells } in sheet.rows {
@@ -161,8 +264,14 @@ pub fn read(text: Str, plan: Brief) -> Candidates {
       problems.push(Problem { line, message: "`{name.text}` is already on line {first}" })
     } else {
       lines_by_name[name.key] = line
-      found.add(plan, columns, cells) catch e {
+      verdict = judge(plan, columns, cells) catch e {
         problems.push(Problem { line, message: "{name.text}: {e.message}" })
+        continue
+      }
+
+      match take verdict {
+        :eligible(site) => found.eligible.push(site)
+        :excluded(site) => found.excluded.push(site)
       }
     }
   }

@@ -163,8 +163,27 @@ pub proof fn earlier_values_are_ahead(tiers: Tiers, a: Str, b: Str, a_tier: Size
   claim (wanted.standing(a) == wanted.standing(b)) == (a_tier == b_tier)
 }
 
-// A blank cell meets no condition, since nobody knows what belongs in it.
+// What each kind of `require` line asks. A blank cell meets none, since nobody knows what belongs
+// in it.
+pub spec fn satisfies(cell: Str, condition: Condition) -> Bool {
+  not cell.is_empty() and match condition {
+    :within(span) => number.parse(cell) returns value and span.low <= value <= span.high
+    :above(limit) => number.parse(cell) returns value and limit < value
+    :below(limit) => number.parse(cell) returns value and value < limit
+    :one_of(labels) => is_among(labels, unicode.name_key(cell))
+    :none_of(labels) => not is_among(labels, unicode.name_key(cell))
+  }
+}
+
+// Only a condition on a figure can find a cell unreadable.
+pub spec fn can_check(cell: Str, condition: Condition) -> Bool {
+  cell.is_empty() or condition is :one_of(_) | :none_of(_) or number.parse(cell) succeeds
+}
+
 pub fn Condition.is_met_by(self, cell: Str) -> Bool {
+  claim succeeds == can_check(cell, self)
+  claim if succeeds { result == satisfies(cell, self) }
+
   if cell.is_empty() { return false }
   match self {
     :within(span) => span.low <= number.parse(cell) <= span.high
