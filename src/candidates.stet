@@ -246,12 +246,59 @@ fn judge(plan: Brief, columns: Columns, row: [Text]) -> Verdict {
   :eligible(Site { name, standings, cells })
 }
 
-pub fn read(text: Str, plan: Brief) -> Candidates {
-  sheet = read_sheet(text) catch e { fail one_problem(e.line, "{e.kind.message()}") }
-  columns = sheet.columns(plan)
+spec fn name_key_of(columns: Columns, row: Row) -> Str {
+  unicode.name_key(name_of(columns, row.cells))
+}
+
+// Whether the first `count` rows are complete and readable, and each has a name of its own.
+spec fn are_sound(plan: Brief, columns: Columns, sheet: Sheet, count: Int) -> Bool {
+  count <= sheet.rows.size and every at in 0..count {
+    row = sheet.rows[at]
+    row.cells.size == sheet.header.size
+      and not name_of(columns, row.cells).is_empty()
+      and (every earlier in 0..at {
+        name_key_of(columns, sheet.rows[earlier]) != name_key_of(columns, row)
+      })
+      and is_readable(plan, columns, row.cells)
+  }
+}
+
+// Each row is among the eligible sites once if it meets every requirement, and otherwise among the
+// ineligible ones once. It's never in both lists, and they have nothing else.
+spec fn accounts_for(plan: Brief, columns: Columns, rows: [Row], found: Candidates) -> Bool {
+  (every row in rows {
+    name = name_of(columns, row.cells)
+    is_in = is_eligible(plan, columns, row.cells)
+    found.eligible.count(site => site.name == name) == Int(is_in)
+      and found.excluded.count(site => site.name == name) == Int(not is_in)
+  })
+    and (every site in found.eligible {
+      any row in rows { is_site_of(plan, columns, row.cells, site) }
+    })
+    and every site in found.excluded {
+      any row in rows { is_exclusion_of(plan, columns, row.cells, site) }
+    }
+}
+
+fn screen(plan: Brief, columns: Columns, sheet: Sheet) -> Candidates {
+  proved require columns.wishes.size == plan.wishes.size
+  claim succeeds == are_sound(plan, columns, sheet, sheet.rows.size)
+  claim if succeeds { accounts_for(plan, columns, sheet.rows, result) }
+
   var found = Candidates { eligible: [], excluded: [], warnings: [] }
   var problems = List<Problem>(), lines_by_name = Map<Text, Int>()
-  for Row { line, cells } in sheet.rows {
+  for at, Row { line, cells } in sheet.rows {
+    invariant problems.is_empty() == are_sound(plan, columns, sheet, at)
+    invariant if problems.is_empty() {
+      every done in 0..at { lines_by_name.has(name_key_of(columns, sheet.rows[done])) }
+    }
+
+    invariant every key, _ in lines_by_name {
+      any done in 0..at { name_key_of(columns, sheet.rows[done]) == key }
+    }
+
+    invariant if problems.is_empty() { accounts_for(plan, columns, sheet.rows[..at], found) }
+
     if cells.size != sheet.header.size {
       problems.push(Problem { line, message: "{csv.ErrorKind.wrong_cell_count.message()}" })
       continue
@@ -278,6 +325,18 @@ pub fn read(text: Str, plan: Brief) -> Candidates {
 
   if not problems.is_empty() { fail BadSites { problems } }
   found.excluded.sort_by(site => site.name[..])
+  found
+}
+
+pub fn read(text: Str, plan: Brief) -> Candidates {
+  claim if succeeds {
+    read_sheet(text) returns sheet
+      and sheet.columns(plan) returns columns
+      and accounts_for(plan, columns, sheet.rows, result)
+  }
+
+  sheet = read_sheet(text) catch e { fail one_problem(e.line, "{e.kind.message()}") }
+  var found = screen(plan, sheet.columns(plan), sheet)
   found.warnings = sheet.warnings(plan)
   found
 }
