@@ -25,17 +25,38 @@ fn one_problem(line: Int, message: Str) -> BadSites {
   BadSites { problems: [Problem { line, message }] }
 }
 
-fn read_sheet(text: Str) -> Sheet {
-  header = csv.named_reader(text, ',').names.map(name => Label(name))
-
-  // A named reader would stop at the first row of the wrong length, even a blank one.
-  var reader = csv.reader(text, ','), rows = List<Row>()
-  _ = reader.next()
-  while reader.next() {
-    cells = reader.row.map(cell => Text(unicode.trim(cell)))
-    if cells.any(cell => not cell.is_empty()) { rows.push(Row { line: reader.line, cells }) }
+// Returns every row of the file, from the header on, whatever its length. A named reader would stop
+// at the first row of the wrong length, even a blank one.
+fn read_rows(text: Str) -> List<Row> {
+  spec records = csv.table_of(csv.without_bom(text, true), ',')
+  claim if succeeds {
+    result.size == records.size and every at, row in result { row.cells == records[at] }
   }
 
+  var reader = csv.reader(text, ','), rows = List<Row>()
+  while reader.next() { rows.push(Row { line: reader.line, cells: reader.row }) }
+  rows
+}
+
+fn Row.trimmed(self) -> Row {
+  Row { line: @line, cells: @cells.map(cell => Text(unicode.trim(cell))) }
+}
+
+fn read_sheet(text: Str) -> Sheet {
+  // Only the header and the blank rows are left out.
+  claim if succeeds {
+    read_rows(text) returns rows
+      and result.rows
+        == rows[min(1, rows.size)..]
+          .map(row => row.trimmed())
+          .filter(row => any cell in row.cells { cell != "" })
+  }
+
+  header = csv.named_reader(text, ',').names.map(name => Label(name))
+  var rows = read_rows(text)
+  if not rows.is_empty() { rows.remove(0) }
+  for edit row in rows { row = row.trimmed() }
+  rows.retain(row => row.cells.any(cell => not cell.is_empty()))
   Sheet { header, rows }
 }
 
