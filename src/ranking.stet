@@ -17,6 +17,19 @@ pub type Ranking {
   pub readonly places: List<Place>,
 }
   claim is_layered(@preference, @sites, @places) and @places.size == @sites.size
+  claim is_in_order(@preference, @sites)
+
+// Whether `a` is better on the first wish in the `prefer` line that tells the two apart, or else
+// comes first by name.
+spec fn precedes(preference: Preference, a: Site, b: Site) -> Bool {
+  (order.key_of(preference, a.standings), a.name) < (order.key_of(preference, b.standings), b.name)
+}
+
+spec fn is_in_order(preference: Preference, sites: [Site]) -> Bool {
+  every later in 0..sites.size {
+    every earlier in 0..later { not precedes(preference, sites[later], sites[earlier]) }
+  }
+}
 
 // A site is below all that beat it, and is no lower than it has to be. This is about the sites that
 // have a place so far.
@@ -50,6 +63,21 @@ spec fn is_justified(
   winner < places.size <= sites.size
     and places[winner].layer + 1 == place.layer
     and beats(preference, sites[winner].standings, site)
+    and is_first_winner(preference, sites, places, site, winner)
+}
+
+// No earlier site in the winner's layer beats `site` too.
+spec fn is_first_winner(
+  preference: Preference,
+  sites: [Site],
+  places: [Place],
+  site: [Standing],
+  winner: Size,
+) -> Bool {
+  winner < places.size <= sites.size and every rival in 0..winner {
+    places[rival].layer != places[winner].layer
+      or not beats(preference, sites[rival].standings, site)
+  }
 }
 
 pub fn rank(preference: Preference, take sites: List<Site>) -> Ranking {
@@ -58,6 +86,7 @@ pub fn rank(preference: Preference, take sites: List<Site>) -> Ranking {
 
   // The name settles which of several tied sites is named as a winner, whatever order they came in.
   sites.sort_by(site => (preference.sort_key(site.standings), site.name[..]))
+  prove is_in_order(preference, sites)
   proof sorted_has_winners_first(preference, sites)
   places = place_all(preference, sites)
   Ranking { preference, sites, places }
@@ -121,6 +150,7 @@ fn find_place(
 
     middle = (place.layer + end) / 2
     proof no_winner_here_or_below(preference, sites, places, layers, newcomer, middle)
+    proof first_found_is_first(preference, sites, places, layers, newcomer, middle)
     match layers[middle].first_where(
       at => preference.compare(sites[at].standings, newcomer) is :wins
     ) {
@@ -177,4 +207,31 @@ pub proof fn input_order_is_ignored(one: Ranking, other: Ranking, at: Size, othe
 
   is_no_higher(one, other, at, other_at)
   is_no_higher(other, one, other_at, at)
+}
+
+// Of the sites in the layer just above that beat a loser, none precedes the one that's named.
+pub proof fn the_best_winner_is_named(ranking: Ranking, at: Size, rival: Size) {
+  require at < ranking.sites.size, rival < ranking.sites.size
+  require ranking.places[rival].layer + 1 == ranking.places[at].layer
+  require beats(ranking.preference, ranking.sites[rival].standings, ranking.sites[at].standings)
+  claim ranking.places[at].beaten_by is some(winner)
+    and not precedes(ranking.preference, ranking.sites[rival], ranking.sites[winner])
+}
+
+pub spec fn have_own_names(sites: [Site]) -> Bool {
+  every site in sites { sites.count(other => other.name == site.name) == 1 }
+}
+
+// If no name is repeated, the two rankings are the same in every way, down to the winners named.
+pub proof fn the_same_winners_are_named(one: Ranking, other: Ranking) {
+  require one.preference == other.preference, is_permutation(one.sites, other.sites)
+  require have_own_names(one.sites)
+  claim one.sites == other.sites and one.places == other.places
+
+  has_one_order(one.preference, one.sites, other.sites)
+  prove every at in 0..one.sites.size { one.places[at].layer == other.places[at].layer } by {
+    input_order_is_ignored(one, other, at, at)
+  }
+
+  prove every at in 0..one.sites.size { one.places[at] == other.places[at] }
 }

@@ -10,13 +10,7 @@ spec fn has_winners_first(preference: Preference, sites: [Site]) -> Bool {
 }
 
 proof fn sorted_has_winners_first(preference: Preference, sites: [Site]) {
-  require every later in 0..sites.size {
-    every earlier in 0..later {
-      not (order.key_of(preference, sites[later].standings)
-        < order.key_of(preference, sites[earlier].standings))
-    }
-  }
-
+  require is_in_order(preference, sites)
   claim has_winners_first(preference, sites)
 
   prove every later in 0..sites.size {
@@ -28,7 +22,8 @@ proof fn sorted_has_winners_first(preference: Preference, sites: [Site]) {
   }
 }
 
-// `layers` lists only sites that are in those layers, and has each placed site or one that it ties.
+// `layers` lists only sites that are in those layers, in order, and has each placed site or an
+// earlier one that it ties.
 spec fn is_index(
   preference: Preference,
   sites: [Site],
@@ -39,15 +34,21 @@ spec fn is_index(
     and (every layer in 0..layers.size {
       every at in layers[layer] { at < places.size and places[at].layer == layer }
     })
+    and (every layer in layers { is_rising(layer) })
     and every at in 0..places.size {
-      places[at].layer < layers.size
-        and has_twin(preference, sites, layers[places[at].layer], sites[at].standings)
+      places[at].layer < layers.size and has_twin(preference, sites, layers[places[at].layer], at)
     }
 }
 
-spec fn has_twin(preference: Preference, sites: [Site], layer: [Size], site: [Standing]) -> Bool {
+spec fn is_rising(layer: [Size]) -> Bool {
+  every later in 0..layer.size {
+    every earlier in 0..later { layer[earlier] < layer[later] }
+  }
+}
+
+spec fn has_twin(preference: Preference, sites: [Site], layer: [Size], site: Int) -> Bool {
   any at in layer {
-    at < sites.size and ties(preference, sites[at].standings, site)
+    at <= site < sites.size and ties(preference, sites[at].standings, sites[site].standings)
   }
 }
 
@@ -119,6 +120,33 @@ proof fn no_winner_here_or_below(
   }
 }
 
+// A site that `layers` leaves out comes after its twin, so it's never the first winner.
+proof fn first_found_is_first(
+  preference: Preference,
+  sites: [Site],
+  places: [Place],
+  layers: [List<Size>],
+  newcomer: [Standing],
+  layer: Int,
+) {
+  require is_index(preference, sites, places, layers), 0 <= layer < layers.size
+  claim every index, winner in layers[layer] {
+    has_winner(preference, sites, layers[layer][..index], newcomer)
+      or is_first_winner(preference, sites, places, newcomer, winner)
+  }
+
+  prove every rival in 0..places.size {
+    every twin in layers[layer] {
+      if ties(preference, sites[twin].standings, sites[rival].standings) {
+        beats(preference, sites[twin].standings, newcomer)
+          == beats(preference, sites[rival].standings, newcomer)
+      }
+    }
+  } by {
+    order.tied_sites_fare_alike(preference, sites[twin].standings, sites[rival].standings, newcomer)
+  }
+}
+
 proof fn add_place(preference: Preference, sites: [Site], places: [Place], place: Place) {
   require places.size < sites.size, has_winners_first(preference, sites)
   require is_layered(preference, sites, places)
@@ -176,4 +204,15 @@ proof fn is_no_higher(one: Ranking, other: Ranking, at: Size, other_at: Size) {
       and other.sites.find(one.sites[winner]) is some(same) {
     is_no_higher(one, other, winner, same)
   }
+}
+
+proof fn has_one_order(preference: Preference, one: [Site], other: [Site]) {
+  require is_permutation(one, other), have_own_names(one)
+  require is_in_order(preference, one), is_in_order(preference, other)
+  claim one == other
+
+  prove every at in 1..one.size { one[at - 1].name != one[at].name }
+  prove every at in 1..one.size { precedes(preference, one[at - 1], one[at]) }
+
+  permutation_sorted(other, one, (a, b) => precedes(preference, a, b))
 }
