@@ -1,7 +1,7 @@
 // The preference language. A wishes file is read into a Brief. README.md has the grammar.
 import ./goal { Aim, Condition, Goal, Label, Span, Step, Tiers }
 import ./number { Number }
-import ./preference { Preference }
+import ./preference { Preference, mentions }
 import ./tokens { Tokens }
 
 pub data Wish { name: Text, column: Label, goal: Goal, blanks_last: Bool }
@@ -10,12 +10,13 @@ pub data Wish { name: Text, column: Label, goal: Goal, blanks_last: Bool }
 pub data Requirement { column: Label, condition: Condition, written: Text }
 
 // The preference names each of the wishes, by its position.
-pub data Brief {
-  name_column: Label?,
-  requirements: List<Requirement>,
-  wishes: List<Wish>,
-  preference: Preference,
+pub type Brief {
+  pub readonly name_column: Label?,
+  pub readonly requirements: List<Requirement>,
+  pub readonly wishes: List<Wish>,
+  pub readonly preference: Preference,
 }
+  claim every wish in 0..@wishes.size { mentions(@preference, wish) }
 
 fn read_number(edit tokens: Tokens) -> Number {
   start = tokens.at

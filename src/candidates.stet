@@ -356,6 +356,10 @@ pub fn read(text: Str, plan: Brief) -> Candidates {
       and accounts_for(plan, columns, sheet.rows, result)
   }
 
+  claim if succeeds {
+    every site in result.eligible { site.standings.size == plan.wishes.size }
+  }
+
   sheet = read_sheet(text) catch e { fail one_problem(e.line, "{e.kind.message()}") }
   var found = screen(plan, sheet.columns(plan), sheet)
   found.warnings = sheet.warnings(plan)

@@ -84,7 +84,7 @@ pub fn Preference.names_wish(self, wish: Size) -> Bool {
   }
 }
 
-spec fn mentions(preference: Preference, wish: Int) -> Bool {
+pub spec fn mentions(preference: Preference, wish: Int) -> Bool {
   match preference {
     :wish(own) => own == wish
     :equal(first, second) | :ranked(first, second) =>

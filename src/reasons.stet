@@ -1,5 +1,5 @@
-// Which wishes decided that one site beats another.
-import ./preference { Preference, Standing, beats, standing, ties }
+// Which wishes decided that one site beats another, and which ones they outranked.
+import ./preference { Preference, Standing, beats, mentions, standing, ties }
 import ./preference as order
 
 // Among equals, every part that the winner is ahead on decides. Among priorities, only the first
@@ -69,5 +69,104 @@ pub proof fn reasons_are_enough(
         reasons_are_enough(second, winner, loser, improved)
       }
     }
+  }
+}
+
+// Whether the `prefer` line has `wish` only below priorities that the winner wins.
+spec fn is_outranked(
+  preference: Preference,
+  winner: [Standing],
+  loser: [Standing],
+  wish: Int,
+) -> Bool {
+  match preference {
+    :wish(own) => own != wish
+    :equal(first, second) =>
+      is_outranked(first, winner, loser, wish) and is_outranked(second, winner, loser, wish)
+    :ranked(first, second) => is_outranked(first, winner, loser, wish)
+      and (beats(first, winner, loser) or is_outranked(second, winner, loser, wish))
+  }
+}
+
+// Whether some `then` has one wish before it and the other after it.
+spec fn ranks_above(preference: Preference, higher: Int, lower: Int) -> Bool {
+  match preference {
+    :wish(_) => false
+    :equal(first, second) => ranks_above(first, higher, lower) or ranks_above(second, higher, lower)
+    :ranked(first, second) => (mentions(first, higher) and mentions(second, lower))
+      or ranks_above(first, higher, lower)
+      or ranks_above(second, higher, lower)
+  }
+}
+
+// Returns the wishes that the loser is better on, in the order of their positions.
+pub fn outranked_wishes(
+  preference: ProofOnly<Preference>,
+  winner: [Standing],
+  loser: [Standing],
+) -> List<Size> {
+  proved require beats(preference, winner, loser)
+  proved require every wish in 0..loser.size { mentions(preference, wish) }
+  claim every wish: Size {
+    result.count_of(wish)
+      == Int(wish < loser.size and standing(loser, wish) < standing(winner, wish))
+  }
+
+  // Each really is at a lower priority than one that decided, and never just equal to it.
+  claim every wish in result {
+    is_outranked(preference, winner, loser, wish) and any higher: Size {
+      decides(preference, winner, loser, higher) and ranks_above(preference, higher, wish)
+    }
+  }
+
+  var wishes = List<Size>()
+  for at, own in loser {
+    proof advantages_are_outranked(preference, winner, loser, at)
+    if own < winner[at] { wishes.push(at) }
+  }
+
+  wishes
+}
+
+proof fn advantages_are_outranked(
+  preference: Preference,
+  winner: [Standing],
+  loser: [Standing],
+  wish: Int,
+) {
+  spec is_ahead = standing(loser, wish) < standing(winner, wish)
+  claim if is_ahead and ties(preference, winner, loser) {
+    not mentions(preference, wish) and is_outranked(preference, winner, loser, wish)
+  }
+
+  claim if is_ahead and beats(preference, winner, loser) {
+    is_outranked(preference, winner, loser, wish)
+  }
+
+  claim if is_ahead and beats(preference, winner, loser) and mentions(preference, wish) {
+    any higher: Size {
+      decides(preference, winner, loser, higher) and ranks_above(preference, higher, wish)
+    }
+  }
+
+  if preference is :equal(first, second) | :ranked(first, second) {
+    order.one_outcome(first, winner, loser)
+    has_a_decider(first, winner, loser)
+    advantages_are_outranked(first, winner, loser, wish)
+    advantages_are_outranked(second, winner, loser, wish)
+  }
+}
+
+proof fn has_a_decider(preference: Preference, winner: [Standing], loser: [Standing]) {
+  claim if beats(preference, winner, loser) {
+    any wish: Size {
+      decides(preference, winner, loser, wish) and mentions(preference, wish)
+    }
+  }
+
+  if preference is :equal(first, second) | :ranked(first, second) {
+    order.one_outcome(first, winner, loser)
+    has_a_decider(first, winner, loser)
+    has_a_decider(second, winner, loser)
   }
 }

@@ -21,3 +21,8 @@ test "a wish that's used twice is named once" {
   twice = Preference.equal(:ranked(:wish(0), :wish(1)), :ranked(:wish(0), :wish(2)))
   expect deciding_wishes(twice, [0, 0, 0], [1, 1, 1]) == [0]
 }
+
+test "a loser's advantages are listed, but not its ties" {
+  expect outranked_wishes(proof_only(nested()), [0, 5, 5, 5], [1, 4, 5, 4]) == [1, 3]
+  expect outranked_wishes(proof_only(nested()), [0, 5, 5, 5], [1, 5, 6, 5]) == []
+}

@@ -2,6 +2,7 @@
 import printf
 import ./brief { Brief }
 import ./candidates { Excluded }
+import ./preference { beats }
 import ./ranking { Ranking, Site }
 import ./reasons
 
@@ -27,20 +28,23 @@ fn contrast(plan: Brief, wishes: [Size], site: Site, other: Site) -> Text {
     .join(", ")
 }
 
-fn wishes_ahead(site: Site, other: Site) -> List<Size> {
-  var wishes = List<Size>()
-  for at, standing in site.standings {
-    if standing < other.standings[at] { wishes.push(at) }
-  }
-
-  wishes
-}
-
 // Says why `loser` loses, and then anything that it had going for it.
 fn loss(plan: Brief, loser: Site, winner: Site) -> List<Text> {
+  proved require beats(plan.preference, winner.standings, loser.standings)
+  proved require loser.standings.size == plan.wishes.size
+  spec lost = reasons.deciding_wishes(plan.preference, winner.standings, loser.standings)
+  spec gained =
+    reasons.outranked_wishes(proof_only(plan.preference), winner.standings, loser.standings)
+  claim result.size == if gained.is_empty() { 1 } else { 2 }
+  claim result[0] == "loses to {winner.name} on {contrast(plan, lost, loser, winner)}"
+  claim if result.size == 2 {
+    result[1] == "is better at a lower priority: {contrast(plan, gained, loser, winner)}"
+  }
+
   deciding = reasons.deciding_wishes(plan.preference, winner.standings, loser.standings)
   var lines: List<Text> = ["loses to {winner.name} on {contrast(plan, deciding, loser, winner)}"]
-  outranked = wishes_ahead(loser, winner)
+  outranked =
+    reasons.outranked_wishes(proof_only(plan.preference), winner.standings, loser.standings)
   if not outranked.is_empty() {
     lines.push("is better at a lower priority: {contrast(plan, outranked, loser, winner)}")
   }
@@ -53,6 +57,9 @@ fn shortcomings(site: Excluded) -> Text {
 }
 
 pub fn layers(plan: Brief, ranked: Ranking, excluded: [Excluded]) -> Text {
+  proved require ranked.preference == plan.preference
+  proved require every site in ranked.sites { site.standings.size == plan.wishes.size }
+
   var lines: List<Text> = ["Preference: {plan.describe()}"]
   if ranked.sites.is_empty() { lines += ["", "No site is eligible."] }
   for index, layer in ranked.layers() {
