@@ -7,6 +7,8 @@ import ./number
 import ./preference { Standing }
 import ./ranking { Site }
 
+part proofs/candidates
+
 pub data Unmet { requirement: Text, cell: Text }
 pub data Excluded { name: Text, unmet: List<Unmet> }
 
@@ -60,22 +62,26 @@ fn read_sheet(text: Str) -> Sheet {
   Sheet { header, rows }
 }
 
+spec fn has_column(header: [Label], wanted: Label) -> Bool {
+  header.count(name => name.key == wanted.key) == 1
+}
+
 // Whether the column at a position has the wanted name, and no other column does.
 spec fn is_column(header: [Label], at: Size, wanted: Label) -> Bool {
   at < header.size
     and every other in 0..header.size { (header[other].key == wanted.key) == (other == at) }
 }
 
-fn Sheet.column(self, wanted: Label) -> Size {
-  claim succeeds == (@header.count(name => name.key == wanted.key) == 1)
-  claim if succeeds { is_column(@header, result, wanted) }
+fn find_column(header: [Label], wanted: Label) -> Size {
+  claim succeeds == has_column(header, wanted)
+  claim if succeeds { is_column(header, result, wanted) }
 
-  if @header.count(name => name.key == wanted.key) > 1 {
+  if header.count(name => name.key == wanted.key) > 1 {
     fail one_problem(1, "more than one column is named `{wanted.text}`")
   }
 
-  @header.find_where(name => name.key == wanted.key) else {
-    names = @header.map(name => "`{name.text}`").join(", ")
+  header.find_where(name => name.key == wanted.key) else {
+    names = header.map(name => "`{name.text}`").join(", ")
     fail one_problem(1, "no column is named `{wanted.text}`. The columns are {names}")
   }
 }
@@ -83,7 +89,7 @@ fn Sheet.column(self, wanted: Label) -> Size {
 // A value that no site has may be a typo, which would quietly let the wrong sites through.
 fn Sheet.unseen_labels(self, column: Label, labels: [Label]) -> List<Text> {
   if labels.is_empty() { return [] }
-  at = @column(column)
+  at = find_column(@header, column)
   seen = Set.of(@rows.map(row => Label(row.cells[at]).key))
   labels
     .filter(label => not seen.has(label.key))
@@ -91,6 +97,8 @@ fn Sheet.unseen_labels(self, column: Label, labels: [Label]) -> List<Text> {
 }
 
 fn Sheet.warnings(self, plan: Brief) -> List<Text> {
+  claim if has_columns(@header, plan) { never fails }
+
   var warnings = Set<Text>()
   for requirement in plan.requirements {
     if requirement.condition is :one_of(labels) | :none_of(labels) {
@@ -152,6 +160,13 @@ pub proof fn blanks_come_last(wish: Wish, cell: Str) {
 // Where the brief's name, requirements and wishes are in a row.
 type Columns { name: Size, requirements: List<Size>, wishes: List<Size> }
 
+spec fn has_columns(header: [Label], plan: Brief) -> Bool {
+  not header.is_empty()
+    and (if plan.name_column is some(wanted) { has_column(header, wanted) })
+    and (every requirement in plan.requirements { has_column(header, requirement.column) })
+    and every wish in plan.wishes { has_column(header, wish.column) }
+}
+
 // Each requirement and each wish reads the column that it names.
 spec fn are_columns(header: [Label], columns: Columns, plan: Brief) -> Bool {
   (if plan.name_column is some(wanted) {
@@ -167,14 +182,15 @@ spec fn are_columns(header: [Label], columns: Columns, plan: Brief) -> Bool {
     and every at, wish in plan.wishes { is_column(header, columns.wishes[at], wish.column) }
 }
 
-fn Sheet.columns(self, plan: Brief) -> Columns {
-  claim if succeeds { are_columns(@header, result, plan) }
+fn find_columns(header: [Label], plan: Brief) -> Columns {
+  claim succeeds == has_columns(header, plan)
+  claim if succeeds { are_columns(header, result, plan) }
 
-  if @header.is_empty() { fail one_problem(1, "expected a row of column names") }
+  if header.is_empty() { fail one_problem(1, "expected a row of column names") }
   Columns {
-    name: if plan.name_column is some(column) { @column(column) } else { 0 },
-    requirements: plan.requirements.map(requirement => @column(requirement.column)),
-    wishes: plan.wishes.map(wish => @column(wish.column)),
+    name: if plan.name_column is some(column) { find_column(header, column) } else { 0 },
+    requirements: plan.requirements.map(requirement => find_column(header, requirement.column)),
+    wishes: plan.wishes.map(wish => find_column(header, wish.column)),
   }
 }
 
@@ -284,27 +300,41 @@ spec fn are_sound(plan: Brief, columns: Columns, sheet: Sheet, count: Int) -> Bo
   }
 }
 
-// Each row is among the eligible sites once if it meets every requirement, and otherwise among the
-// ineligible ones once. It's never in both lists, and they have nothing else.
-spec fn accounts_for(plan: Brief, columns: Columns, rows: [Row], found: Candidates) -> Bool {
-  (every row in rows {
-    name = name_of(columns, row.cells)
-    is_in = is_eligible(plan, columns, row.cells)
-    found.eligible.count(site => site.name == name) == Int(is_in)
-      and found.excluded.count(site => site.name == name) == Int(not is_in)
-  })
-    and (every site in found.eligible {
-      any row in rows { is_site_of(plan, columns, row.cells, site) }
-    })
+// The row is among the eligible sites once if it meets every requirement, and otherwise among the
+// ineligible ones once. It's never in both lists.
+spec fn is_listed_once(plan: Brief, columns: Columns, row: [Text], found: Candidates) -> Bool {
+  name = name_of(columns, row)
+  is_in = is_eligible(plan, columns, row)
+  found.eligible.count(site => site.name == name) == Int(is_in)
+    and found.excluded.count(site => site.name == name) == Int(not is_in)
+    and (every site in found.eligible { site.name != name or is_site_of(plan, columns, row, site) })
     and every site in found.excluded {
-      any row in rows { is_exclusion_of(plan, columns, row.cells, site) }
+      site.name != name or is_exclusion_of(plan, columns, row, site)
     }
+}
+
+spec fn has_name(columns: Columns, rows: [Row], name: Str) -> Bool {
+  any row in rows { name_of(columns, row.cells) == name }
+}
+
+// The two lists have each row once, and nothing else.
+spec fn accounts_for(plan: Brief, columns: Columns, rows: [Row], found: Candidates) -> Bool {
+  (every row in rows { is_listed_once(plan, columns, row.cells, found) })
+    and (every site in found.eligible { has_name(columns, rows, site.name) })
+    and every site in found.excluded { has_name(columns, rows, site.name) }
+}
+
+spec fn is_by_name(sites: [Excluded]) -> Bool {
+  every later in 0..sites.size {
+    every earlier in 0..later { sites[earlier].name <= sites[later].name }
+  }
 }
 
 fn screen(plan: Brief, columns: Columns, sheet: Sheet) -> Candidates {
   proved require columns.wishes.size == plan.wishes.size
   claim succeeds == are_sound(plan, columns, sheet, sheet.rows.size)
   claim if succeeds { accounts_for(plan, columns, sheet.rows, result) }
+  claim if succeeds { is_by_name(result.excluded) }
 
   var found = Candidates { eligible: [], excluded: [], warnings: [] }
   var problems = List<Problem>(), lines_by_name = Map<Text, Int>()
@@ -337,10 +367,13 @@ fn screen(plan: Brief, columns: Columns, sheet: Sheet) -> Candidates {
         continue
       }
 
+      spec earlier = found
       match take verdict {
         :eligible(site) => found.eligible.push(site)
         :excluded(site) => found.excluded.push(site)
       }
+
+      proof if problems.is_empty() { add_row(plan, columns, sheet.rows, at, earlier, found) }
     }
   }
 
@@ -350,9 +383,18 @@ fn screen(plan: Brief, columns: Columns, sheet: Sheet) -> Candidates {
 }
 
 pub fn read(text: Str, plan: Brief) -> Candidates {
+  // Once the CSV is read, it's refused only for a missing or repeated column, or an unsound row.
+  claim succeeds
+    == (read_sheet(text) returns sheet
+      and find_columns(sheet.header, plan) returns columns
+      and are_sound(plan, columns, sheet, sheet.rows.size))
+  claim if succeeds {
+    is_by_name(result.excluded) and ranking.have_own_names(result.eligible)
+  }
+
   claim if succeeds {
     read_sheet(text) returns sheet
-      and sheet.columns(plan) returns columns
+      and find_columns(sheet.header, plan) returns columns
       and accounts_for(plan, columns, sheet.rows, result)
   }
 
@@ -361,7 +403,35 @@ pub fn read(text: Str, plan: Brief) -> Candidates {
   }
 
   sheet = read_sheet(text) catch e { fail one_problem(e.line, "{e.kind.message()}") }
-  var found = screen(plan, sheet.columns(plan), sheet)
+  var found = screen(plan, find_columns(sheet.header, plan), sheet)
   found.warnings = sheet.warnings(plan)
   found
+}
+
+// Whether two files have the same header and the same rows, in any order.
+pub spec fn have_same_rows(one: Str, other: Str) -> Bool {
+  read_sheet(one) returns a
+    and read_sheet(other) returns b
+    and a.header == b.header
+    and is_permutation(a.rows.map(row => row.cells), b.rows.map(row => row.cells))
+}
+
+// Reordering the rows doesn't get a file refused, or change which sites are found.
+pub proof fn row_order_is_ignored(plan: Brief, one: Str, other: Str) {
+  require have_same_rows(one, other)
+  claim if read(one, plan) succeeds { not (read(other, plan) fails) }
+  claim if read(one, plan) returns a and read(other, plan) returns b {
+    is_permutation(a.eligible, b.eligible) and a.excluded == b.excluded
+  }
+
+  if read_sheet(one) returns a_sheet
+      and read_sheet(other) returns b_sheet
+      and find_columns(a_sheet.header, plan) returns columns {
+    has_each_row(a_sheet.rows, b_sheet.rows)
+    has_each_row(b_sheet.rows, a_sheet.rows)
+    stays_sound(plan, columns, a_sheet, b_sheet)
+    if read(one, plan) returns a and read(other, plan) returns b {
+      finds_the_same(plan, columns, a_sheet.rows, b_sheet.rows, a, b)
+    }
+  }
 }

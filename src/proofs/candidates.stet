@@ -1,0 +1,145 @@
+// Why each row is found once, and why the order of the rows doesn't change what's found.
+part of candidates
+
+proof fn add_row(
+  plan: Brief,
+  columns: Columns,
+  rows: [Row],
+  at: Size,
+  before: Candidates,
+  after: Candidates,
+) {
+  require at < rows.size, accounts_for(plan, columns, rows[..at], before)
+  require every earlier in 0..at {
+    name_of(columns, rows[earlier].cells) != name_of(columns, rows[at].cells)
+  }
+
+  require if is_eligible(plan, columns, rows[at].cells) {
+    after.eligible.last() is some(site)
+      and is_site_of(plan, columns, rows[at].cells, site)
+      and after.eligible == before.eligible + [site]
+      and after.excluded == before.excluded
+  } else {
+    after.excluded.last() is some(site)
+      and is_exclusion_of(plan, columns, rows[at].cells, site)
+      and after.excluded == before.excluded + [site]
+      and after.eligible == before.eligible
+  }
+
+  claim accounts_for(plan, columns, rows[..at + 1], after)
+
+  name = name_of(columns, rows[at].cells)
+  prove every site in before.eligible { site.name != name }
+  prove every site in before.excluded { site.name != name }
+  prove is_listed_once(plan, columns, rows[at].cells, after)
+  prove every earlier in 0..at { is_listed_once(plan, columns, rows[earlier].cells, after) }
+}
+
+spec fn are_among(rows: [Row], others: [Row]) -> Bool {
+  every row in rows {
+    any other in others { other.cells == row.cells }
+  }
+}
+
+proof fn has_each_row(rows: [Row], others: [Row]) {
+  require is_permutation(rows.map(row => row.cells), others.map(row => row.cells))
+  claim are_among(rows, others)
+
+  prove every at in 0..rows.size {
+    others.map(row => row.cells).has(rows.map(row => row.cells)[at])
+  }
+}
+
+proof fn row_gives_one_site(
+  plan: Brief,
+  columns: Columns,
+  row: [Text],
+  a: Candidates,
+  b: Candidates,
+) {
+  require is_listed_once(plan, columns, row, a), is_listed_once(plan, columns, row, b)
+  claim every site in a.eligible { site.name != name_of(columns, row) or b.eligible.has(site) }
+  claim every site in a.excluded { site.name != name_of(columns, row) or b.excluded.has(site) }
+
+  name = name_of(columns, row)
+  if b.eligible.first_where(site => site.name == name) is some(same) {
+    prove every site in a.eligible {
+      if site.name == name { site == same }
+    } by {
+      prove site.cells == same.cells
+      prove site.standings == same.standings
+    }
+  }
+
+  if b.excluded.first_where(site => site.name == name) is some(same) {
+    prove every site in a.excluded {
+      if site.name == name { site == same }
+    } by {
+      prove site.unmet.size == same.unmet.size
+      prove every at in 0..site.unmet.size { site.unmet[at] == same.unmet[at] }
+    }
+  }
+}
+
+proof fn finds_no_more(
+  plan: Brief,
+  columns: Columns,
+  a_rows: [Row],
+  b_rows: [Row],
+  a: Candidates,
+  b: Candidates,
+) {
+  require accounts_for(plan, columns, a_rows, a), accounts_for(plan, columns, b_rows, b)
+  require are_among(b_rows, a_rows), are_among(a_rows, b_rows)
+  claim every site in a.eligible { b.eligible.has(site) }
+  claim every site in a.excluded { b.excluded.has(site) }
+
+  prove every row in a_rows {
+    (every site in a.eligible {
+      site.name != name_of(columns, row.cells) or b.eligible.has(site)
+    })
+      and every site in a.excluded {
+        site.name != name_of(columns, row.cells) or b.excluded.has(site)
+      }
+  } by {
+    row_gives_one_site(plan, columns, row.cells, a, b)
+  }
+}
+
+proof fn finds_the_same(
+  plan: Brief,
+  columns: Columns,
+  a_rows: [Row],
+  b_rows: [Row],
+  a: Candidates,
+  b: Candidates,
+) {
+  require accounts_for(plan, columns, a_rows, a), accounts_for(plan, columns, b_rows, b)
+  require are_among(b_rows, a_rows), are_among(a_rows, b_rows)
+  require is_by_name(a.excluded), is_by_name(b.excluded)
+  claim is_permutation(a.eligible, b.eligible) and a.excluded == b.excluded
+
+  finds_no_more(plan, columns, a_rows, b_rows, a, b)
+  finds_no_more(plan, columns, b_rows, a_rows, b, a)
+  same_members_sorted(a.excluded, b.excluded, (x, y) => x.name < y.name)
+}
+
+proof fn stays_sound(plan: Brief, columns: Columns, a: Sheet, b: Sheet) {
+  require a.header == b.header, are_among(b.rows, a.rows)
+  require is_permutation(a.rows.map(row => row.cells), b.rows.map(row => row.cells))
+  claim if are_sound(plan, columns, a, a.rows.size) { are_sound(plan, columns, b, b.rows.size) }
+
+  if are_sound(plan, columns, a, a.rows.size) {
+    prove a.rows.map(row => row.cells).all_distinct(cells => cells)
+    permutation_distinct(a.rows.map(row => row.cells), b.rows.map(row => row.cells), cells => cells)
+    prove every later in 0..b.rows.size {
+      every earlier in 0..later { b.rows[earlier].cells != b.rows[later].cells }
+    }
+
+    prove every x in a.rows {
+      every y in a.rows {
+        x.cells == y.cells or name_key_of(columns, x) != name_key_of(columns, y)
+      }
+    }
+  }
+}
