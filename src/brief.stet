@@ -16,7 +16,7 @@ pub type Brief {
   pub readonly wishes: List<Wish>,
   pub readonly preference: Preference,
 }
-  claim every wish in 0..@wishes.size { mentions(@preference, wish) }
+  claim every wish: Size { mentions(@preference, wish) == (wish < @wishes.size) }
 
 fn read_number(edit tokens: Tokens) -> Number {
   start = tokens.at
@@ -145,18 +145,32 @@ fn read_wish(edit tokens: Tokens) -> Wish {
 }
 
 // Both ways of combining are associative, so a chain is split in halves to keep the tree shallow.
-fn combine(parts: [Preference], join: fn(Preference, Preference) -> Preference) -> Preference {
+fn combine(parts: [Preference], are_equal: Bool) -> Preference {
+  claim every wish: Size {
+    mentions(result, wish) == any part in parts { mentions(part, wish) }
+  }
+
   if parts.size == 1 { return parts[0] }
   half = parts.size / 2
-  join(combine(parts[..half], join), combine(parts[half..], join))
+  first = combine(parts[..half], are_equal)
+  second = combine(parts[half..], are_equal)
+  if are_equal { :equal(first, second) } else { :ranked(first, second) }
+}
+
+spec fn names_only(preference: Preference, count: Int) -> Bool {
+  every wish: Size { wish < count or not mentions(preference, wish) }
 }
 
 // `and` binds more tightly than `then`.
 fn read_preference(edit tokens: Tokens, wishes: [Wish]) -> Preference {
   max_depth 1000
+  claim if succeeds { names_only(result, wishes.size) }
 
   var priorities = List<Preference>(), equals = List<Preference>()
   loop {
+    invariant every part in priorities { names_only(part, wishes.size) }
+    invariant every part in equals { names_only(part, wishes.size) }
+
     start = tokens.at
     if tokens.eat("(") {
       equals.push(read_preference(edit tokens, wishes))
@@ -169,12 +183,12 @@ fn read_preference(edit tokens: Tokens, wishes: [Wish]) -> Preference {
     }
 
     if tokens.eat("and") { continue }
-    priorities.push(combine(equals, (first, second) => :equal(first, second)))
+    priorities.push(combine(equals, are_equal: true))
     equals.clear()
     if not tokens.eat("then") { break }
   }
 
-  combine(priorities, (first, second) => :ranked(first, second))
+  combine(priorities, are_equal: false)
 }
 
 pub fn parse(source: Str) -> Brief {
@@ -182,6 +196,8 @@ pub fn parse(source: Str) -> Brief {
   var wishes = List<Wish>(), wish_starts = List<Size>()
   var name_column: Label? = none, chosen: Preference? = none
   while not tokens.is_at_end() {
+    invariant if chosen is some(preferred) { names_only(preferred, wishes.size) }
+
     start = tokens.at
     if tokens.eat("require") {
       requirements.push(read_requirement(edit tokens))

@@ -51,6 +51,13 @@ fn read_candidates(file: cli.FileOrDash, plan: Brief) -> Candidates {
 }
 
 fn answer(options: Options) -> Text {
+  // The report is about all the sites that were read, and no others.
+  claim before report.layers(plan, ranked, excluded) {
+    any candidates.read(_, used) returned found {
+      used == plan and is_permutation(ranked.sites, found.eligible) and excluded == found.excluded
+    }
+  }
+
   plan = read_brief(options.wishes)
   found = read_candidates(options.sites, plan)
   report.layers(plan, ranking.rank(plan.preference, take found.eligible), found.excluded)

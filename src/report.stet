@@ -77,3 +77,23 @@ pub fn layers(plan: Brief, ranked: Ranking, excluded: [Excluded]) -> Text {
   for site in excluded { lines.push("  {site.name} misses {shortcomings(site)}") }
   as_text(lines)
 }
+
+// The order of the rows changes nothing in the report, not even which winner is named.
+pub proof fn row_order_never_shows(plan: Brief, one: Str, other: Str) {
+  require candidates.have_same_rows(one, other)
+  claim if candidates.read(one, plan) returns a
+      and candidates.read(other, plan) returns b
+      and ranking.rank(plan.preference, a.eligible) returns a_ranked
+      and ranking.rank(plan.preference, b.eligible) returns b_ranked
+      and layers(plan, a_ranked, a.excluded) returns report {
+    layers(plan, b_ranked, b.excluded) == report
+  }
+
+  candidates.row_order_is_ignored(plan, one, other)
+  if candidates.read(one, plan) returns a
+      and candidates.read(other, plan) returns b
+      and ranking.rank(plan.preference, a.eligible) returns a_ranked
+      and ranking.rank(plan.preference, b.eligible) returns b_ranked {
+    ranking.the_same_winners_are_named(a_ranked, b_ranked)
+  }
+}
