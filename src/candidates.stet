@@ -289,6 +289,7 @@ spec fn name_key_of(columns: Columns, row: Row) -> Str {
 
 // Whether the first `count` rows are complete and readable, and each has a name of its own.
 spec fn are_sound(plan: Brief, columns: Columns, sheet: Sheet, count: Int) -> Bool {
+  opaque
   count <= sheet.rows.size and every at in 0..count {
     row = sheet.rows[at]
     row.cells.size == sheet.header.size
@@ -319,6 +320,7 @@ spec fn has_name(columns: Columns, rows: [Row], name: Str) -> Bool {
 
 // The two lists have each row once, and nothing else.
 spec fn accounts_for(plan: Brief, columns: Columns, rows: [Row], found: Candidates) -> Bool {
+  opaque
   (every row in rows { is_listed_once(plan, columns, row.cells, found) })
     and (every site in found.eligible { has_name(columns, rows, site.name) })
     and every site in found.excluded { has_name(columns, rows, site.name) }
@@ -416,22 +418,38 @@ pub spec fn have_same_rows(one: Str, other: Str) -> Bool {
     and is_permutation(a.rows.map(row => row.cells), b.rows.map(row => row.cells))
 }
 
-// Reordering the rows doesn't get a file refused, or change which sites are found.
-pub proof fn row_order_is_ignored(plan: Brief, one: Str, other: Str) {
+// Reordering the rows doesn't get a file refused.
+pub proof fn row_order_is_never_refused(plan: Brief, one: Str, other: Str) {
   require have_same_rows(one, other)
   claim if read(one, plan) succeeds { not (read(other, plan) fails) }
+
+  if read(one, plan) succeeds
+      and read_sheet(one) returns a_sheet
+      and read_sheet(other) returns b_sheet
+      and find_columns(a_sheet.header, plan) returns columns {
+    // The other file has the same columns, and its rows are as sound.
+    prove find_columns(b_sheet.header, plan) returns same and same == columns
+    prove are_sound(plan, columns, a_sheet, a_sheet.rows.size)
+    has_each_row(b_sheet.rows, a_sheet.rows)
+    stays_sound(plan, columns, a_sheet, b_sheet)
+    prove are_sound(plan, columns, b_sheet, b_sheet.rows.size)
+  }
+}
+
+// Nor does it change which sites are found.
+pub proof fn row_order_is_ignored(plan: Brief, one: Str, other: Str) {
+  require have_same_rows(one, other)
   claim if read(one, plan) returns a and read(other, plan) returns b {
     is_permutation(a.eligible, b.eligible) and a.excluded == b.excluded
   }
 
-  if read_sheet(one) returns a_sheet
+  if read(one, plan) returns a
+      and read(other, plan) returns b
+      and read_sheet(one) returns a_sheet
       and read_sheet(other) returns b_sheet
       and find_columns(a_sheet.header, plan) returns columns {
     has_each_row(a_sheet.rows, b_sheet.rows)
     has_each_row(b_sheet.rows, a_sheet.rows)
-    stays_sound(plan, columns, a_sheet, b_sheet)
-    if read(one, plan) returns a and read(other, plan) returns b {
-      finds_the_same(plan, columns, a_sheet.rows, b_sheet.rows, a, b)
-    }
+    finds_the_same(plan, columns, a_sheet.rows, b_sheet.rows, a, b)
   }
 }

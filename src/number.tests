@@ -8,7 +8,7 @@ test "a number is the same however it's spelled" {
 
 test "other text is refused" {
   expect parse(
-    each("", "-", ".", "e5", "1e", "1e+", "1e1.5", "1.2.3", "--1", "-+1", "1 000")
+    each("", "-", ".", "e5", "1e", "1e+", "1e1.5", "1.2.3", "--1", "-+1", "1 000", ".-5", "-e1")
   ) fails :not_a_number
   expect parse(each("1,250", "$5", "5%", "NaN", "inf", "0x10", "٤")) fails :not_a_number
 }
@@ -29,6 +29,22 @@ type Millionths = Decimal(6)
 
 test "agrees with std's decimals" (value: Millionths) {
   expect parse(value.text()) == i128(value.units) * (one / 1_000_000)
+}
+
+test "a number is refused only if one of its digits is out of range" {
+  digits: Text = each("7", "105", "1".repeat(37), "1".repeat(38))
+  power = each(-45..25)
+
+  // The last digit that isn't 0 counts 10^power.
+  text =
+    each("{digits}e{power}", "00{digits}00e{power - 2}", "0.0{digits}e{power + digits.size + 1}")
+  if digits.size + power > 17 {
+    expect parse(text) fails :too_large
+  } else if power < -20 {
+    expect parse(text) fails :too_precise
+  } else {
+    expect "{parse(text)}" == digits + "0".repeat(power + 20)
+  }
 }
 
 test "no text panics" (text: Text) {
