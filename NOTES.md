@@ -39,5 +39,7 @@
 - Numbers are exact, with up to 17 digits before the point and 20 after it. They may have an
   exponent, but no commas, units or currency signs. Any other number is refused.
 - Both files are UTF-8, and the CSV is separated by commas. Control characters print as U+FFFD.
+- If the report can't be written in full, as on a full disk, the exit code is 101. If its reader
+  goes away, it's 141.
 - Line breaks in a wishes file count as spaces, so a statement can run over several lines.
   Parentheses nest fewer than 1,000 deep.

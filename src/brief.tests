@@ -56,6 +56,22 @@ test "a mistake in the prefer line" {
   expect problem("{three}prefer {"(".repeat(5000)}") == "4:1: the parentheses are nested too deeply"
 }
 
+test "parentheses nest fewer than 1,000 deep" {
+  expect problem("{three}prefer {"(".repeat(999)}a and b then c{")".repeat(999)}") == "none"
+  expect problem("{three}prefer {"(".repeat(1000)}a and b then c{")".repeat(1000)}")
+    == "4:1: the parentheses are nested too deeply"
+}
+
+test "keywords and the names of wishes have to match exactly" {
+  expect problem("{three}prefer A") == "4:8: no wish above this line is named `A`"
+  expect problem("{three}Prefer a").starts_with("4:1: expected the next")
+}
+
+test "there's at most one `identify` line" {
+  expect problem("identify sites by a\nidentify sites by b")
+    == "2:1: there's already an `identify` line"
+}
+
 test "a mistake in a wish or a requirement" {
   expect problem("{three}wish a: lowest y") == "4:1: there's already a wish named `a`"
   expect problem("wish w: x is A over a") == "1:21: `a` is listed twice"

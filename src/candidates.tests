@@ -92,6 +92,20 @@ test "a value that no site has gets one warning" {
   expect found.warnings == ["no site has `EA` as its zone", "no site has `M-2` as its zone"]
 }
 
+test "a typo is warned of wherever it is, and an ineligible site's value isn't one" {
+  found = load(
+    "require zone is M2, M1, MZ wish z: zone is M2 over M1, R1, M0 prefer z",
+    "site,zone\nA,M2\nB,m1\nC,R1\n",
+  )
+  expect found.warnings == ["no site has `MZ` as its zone", "no site has `M0` as its zone"]
+}
+
+test "a no-break space is a space" {
+  found =
+    load("wish w: lowest price blanks last prefer w", "site,price\nA\u{a0},\u{a0}5\nB,\u{a0}\n")
+  expect found.eligible.map(site => "{site.name}={site.cells[0]}") == ["A=5", "B="]
+}
+
 test "a damaged file never panics" (position: u16, byte: Ascii?) {
   var sites = copy "site,price\n\"A\",1e2\nB,-.5\n".bytes
   at = Int(position) % sites.size

@@ -23,6 +23,13 @@ check 200000 'i % 2' 0 2 100000                   # nearly all ties
 check 90000 'i % 300' 'int(i / 300)' 599 89999    # a grid, whose layers are its diagonals
 check 10000 i '10000 - i' 1 0                     # all tradeoffs, which is the slowest case
 
+# Every row is printed once, on the right side of "Not eligible".
+printf 'require x above 0\nwish x: lowest x\nprefer x\n' > wishes
+awk 'BEGIN { print "site,x"; for (i = 0; i < 100000; i++) print i "," i % 3 }' > sites
+"$PROGRAM" wishes sites > out
+awk '/^Not eligible/ { aside = 1 } /^  [0-9]/ { print $1 + 0, aside + 0 }' out | sort -n > found
+awk 'BEGIN { for (i = 0; i < 100000; i++) print i, (i % 3 == 0) }' | cmp - found
+
 # A long chain of wishes doesn't overflow the stack.
 awk 'BEGIN {
   for (i = 0; i < 5000; i++) print "wish w" i ": lowest x"

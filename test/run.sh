@@ -43,5 +43,11 @@ expect_text err 'sites:1:1: expected'
 expect_exit 2 "$PROGRAM" wishes missing
 expect_text err 'no such file or folder'
 
+# A report that couldn't be written isn't passed off as a success.
+if [ -w /dev/full ]; then
+  expect_exit 101 sh -c '"$PROGRAM" wishes sites > /dev/full'
+  expect_text err 'the output is incomplete'
+fi
+
 expect_exit 0 "$PROGRAM" --help
 expect_text out usage
