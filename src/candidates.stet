@@ -429,10 +429,8 @@ pub proof fn row_order_is_never_refused(plan: Brief, one: Str, other: Str) {
       and find_columns(a_sheet.header, plan) returns columns {
     // The other file has the same columns, and its rows are as sound.
     prove find_columns(b_sheet.header, plan) returns same and same == columns
-    prove are_sound(plan, columns, a_sheet, a_sheet.rows.size)
     has_each_row(b_sheet.rows, a_sheet.rows)
     stays_sound(plan, columns, a_sheet, b_sheet)
-    prove are_sound(plan, columns, b_sheet, b_sheet.rows.size)
   }
 }
 
@@ -448,6 +446,7 @@ pub proof fn row_order_is_ignored(plan: Brief, one: Str, other: Str) {
       and read_sheet(one) returns a_sheet
       and read_sheet(other) returns b_sheet
       and find_columns(a_sheet.header, plan) returns columns {
+    // Each file has every row of the other.
     has_each_row(a_sheet.rows, b_sheet.rows)
     has_each_row(b_sheet.rows, a_sheet.rows)
     finds_the_same(plan, columns, a_sheet.rows, b_sheet.rows, a, b)

@@ -232,6 +232,4 @@ pub proof fn the_same_winners_are_named(one: Ranking, other: Ranking) {
   prove every at in 0..one.sites.size { one.places[at].layer == other.places[at].layer } by {
     input_order_is_ignored(one, other, at, at)
   }
-
-  prove every at in 0..one.sites.size { one.places[at] == other.places[at] }
 }

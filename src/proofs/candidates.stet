@@ -31,8 +31,6 @@ proof fn add_row(
   name = name_of(columns, rows[at].cells)
   prove every site in before.eligible { site.name != name }
   prove every site in before.excluded { site.name != name }
-  prove is_listed_once(plan, columns, rows[at].cells, after)
-  prove every earlier in 0..at { is_listed_once(plan, columns, rows[earlier].cells, after) }
 }
 
 spec fn are_among(rows: [Row], others: [Row]) -> Bool {
@@ -44,10 +42,6 @@ spec fn are_among(rows: [Row], others: [Row]) -> Bool {
 proof fn has_each_row(rows: [Row], others: [Row]) {
   require is_permutation(rows.map(row => row.cells), others.map(row => row.cells))
   claim are_among(rows, others)
-
-  prove every at in 0..rows.size {
-    others.map(row => row.cells).has(rows.map(row => row.cells)[at])
-  }
 }
 
 proof fn row_gives_one_site(
@@ -60,25 +54,6 @@ proof fn row_gives_one_site(
   require is_listed_once(plan, columns, row, a), is_listed_once(plan, columns, row, b)
   claim every site in a.eligible { site.name != name_of(columns, row) or b.eligible.has(site) }
   claim every site in a.excluded { site.name != name_of(columns, row) or b.excluded.has(site) }
-
-  name = name_of(columns, row)
-  if b.eligible.first_where(site => site.name == name) is some(same) {
-    prove every site in a.eligible {
-      if site.name == name { site == same }
-    } by {
-      prove site.cells == same.cells
-      prove site.standings == same.standings
-    }
-  }
-
-  if b.excluded.first_where(site => site.name == name) is some(same) {
-    prove every site in a.excluded {
-      if site.name == name { site == same }
-    } by {
-      prove site.unmet.size == same.unmet.size
-      prove every at in 0..site.unmet.size { site.unmet[at] == same.unmet[at] }
-    }
-  }
 }
 
 proof fn finds_no_more(
@@ -128,18 +103,4 @@ proof fn stays_sound(plan: Brief, columns: Columns, a: Sheet, b: Sheet) {
   require a.header == b.header, are_among(b.rows, a.rows)
   require is_permutation(a.rows.map(row => row.cells), b.rows.map(row => row.cells))
   claim if are_sound(plan, columns, a, a.rows.size) { are_sound(plan, columns, b, b.rows.size) }
-
-  if are_sound(plan, columns, a, a.rows.size) {
-    prove a.rows.map(row => row.cells).all_distinct(cells => cells)
-    permutation_distinct(a.rows.map(row => row.cells), b.rows.map(row => row.cells), cells => cells)
-    prove every later in 0..b.rows.size {
-      every earlier in 0..later { b.rows[earlier].cells != b.rows[later].cells }
-    }
-
-    prove every x in a.rows {
-      every y in a.rows {
-        x.cells == y.cells or name_key_of(columns, x) != name_key_of(columns, y)
-      }
-    }
-  }
 }

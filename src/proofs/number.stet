@@ -15,6 +15,4 @@ proof fn trailing_zeros_scale(digits: [u8], end: Int) {
 proof fn scales_add(value: Int, zeros: Int, shift: Int) {
   require zeros >= 0, shift + zeros >= 0
   claim is_scaled(value * pow10(shift + zeros), value * pow10(zeros), shift)
-
-  if shift >= 0 { pow10_of_sum(shift, zeros) } else { pow10_of_sum(shift + zeros, -shift) }
 }
