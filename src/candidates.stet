@@ -41,6 +41,9 @@ fn read_rows(text: Str) -> List<Row> {
 }
 
 fn Row.trimmed(self) -> Row {
+  claim result.cells.size == @cells.size
+  claim every at, cell in @cells { result.cells[at] == unicode.trim(cell) }
+
   Row { line: @line, cells: @cells.map(cell => Text(unicode.trim(cell))) }
 }
 
@@ -54,9 +57,16 @@ fn read_sheet(text: Str) -> Sheet {
           .filter(row => any cell in row.cells { cell != "" })
   }
 
-  header = csv.named_reader(text, ',').names.map(name => Label(name))
+  // The header is the first row.
+  claim if succeeds and read_rows(text) returns rows and rows.first() is some(first) {
+    result.header.size == first.cells.size
+      and every at, name in first.cells { result.header[at].key == unicode.name_key(name) }
+  }
+
+  _ = csv.named_reader(text, ',')  // This refuses a header that repeats a name.
   var rows = read_rows(text)
-  if not rows.is_empty() { rows.remove(0) }
+  if rows.is_empty() { return Sheet { header: [], rows } }
+  header = rows.remove(0).cells.map(name => Label(name))
   for edit row in rows { row = row.trimmed() }
   rows.retain(row => row.cells.any(cell => not cell.is_empty()))
   Sheet { header, rows }

@@ -80,6 +80,7 @@ test "a file of the wrong shape is refused" {
   expect problems(cheap, "") == ["1: expected a row of column names"]
   expect problems(cheap, "site;price\n")
     == ["1: no column is named `price`. The columns are `site;price`"]
+  expect problems(cheap, "site,price,site\n")[0].starts_with("1: ")
   expect problems(cheap, "site,price,Price\n") == ["1: more than one column is named `price`"]
   expect problems(cheap, "site,price\nA,1\nB,1,000\n")[0].starts_with("3: ")
 }
