@@ -74,23 +74,58 @@ or parentheses, as in `lowest "Price (USD)"`. `#` begins a comment.
 
 ## What's proved, and what's tested
 
-These are proved for any preference and any number of sites, given where each site stands on each
-wish:
+The proofs hold for any sites file and any wishes. They begin once the wishes file has been parsed,
+and end where the report's lines are put together.
 
-- The top layer is exactly the sites that nothing beats, and each later layer is exactly those that
-  nothing beats once the layers above are taken away.
-- Each site that's ranked is in exactly one layer, and in the same one whatever the input's order.
+**Which sites are ranked**
+
+- Each row below the header that isn't blank ends up exactly once among the eligible sites or the
+  ineligible ones, and nothing else does. It's eligible exactly when it meets every `require` line,
+  and a blank cell meets none. An ineligible site's misses are exactly the lines that it fails.
+- Each wish and each requirement reads the column that it names.
+- Once the CSV is read, it's refused exactly if a column that's needed is missing or repeated, or a
+  row has the wrong length, a blank or repeated name, or a cell that matters and can't be judged.
+
+**Where a site stands on a wish**
+
+- A number that's accepted is read exactly. Which numbers are accepted is only tested.
+- Without steps, the better figure is ahead. With them, two figures tie exactly when they, or their
+  distances from the target, round down to the same step. Otherwise the better one is ahead.
+- An earlier value in an `over` list is ahead of a later one, and values joined by commas tie. That
+  includes `others`. Without `others`, a value that isn't listed is refused.
+- Under `blanks last`, a blank is behind every figure and every value. Otherwise it's refused.
+
+**The layers and the losses**
+
+- The top layer is exactly the eligible sites that nothing beats, and each later layer is exactly
+  those that nothing beats once the layers above are taken away. Each eligible site is in one layer.
 - Among equals, a gain never cancels a loss. A lower priority only breaks ties.
-- Each loser has a winner from the layer just above, which does beat it. There's at least one
-  deciding wish, the loser is worse on each of them, and no reason is left out: it would go on losing
-  however it improved, short of changing on those wishes or on one where the two tie.
+- Each loser has a winner from the layer just above, which does beat it. If several do, it's the
+  best on the wishes in the order of the `prefer` line, and then the first by name.
+- There's at least one deciding wish, the loser is worse on each of them, and no reason is left out:
+  it would go on losing however it improved, short of changing on those wishes or on one where the
+  two tie.
+- A loss has the line "is better at a lower priority" exactly when the loser is ahead on some wish.
+  The wishes picked for it are exactly those, and each is ranked below a wish that decided.
+- Reordering the rows never gets a file refused, and changes nothing in the report, not even which
+  winner is named.
 
-It's also proved that a wish about a figure puts the better number ahead, and that steps can only
-turn that into a tie.
+**Only tested**
 
-The rest is only tested: reading the two files and their numbers, deciding who's eligible, ordering
-values such as zoning classes and blanks, writing the report, and that the same winner is named in
-any input order. One test compares the report with a separate, plain version's, on random files.
+- That the wishes file is parsed into what it says, such as the order of an `over` list and how
+  `and` and `then` group.
+- That valid CSV is accepted, and that names and values match whatever their case and spaces. The
+  proofs take the libraries' word for how CSV is split, text is trimmed and case is ignored.
+- The report's text: that each site and each loss is printed, in order of name, with the right cells.
+- Reading the files, printing, warnings, error messages and exit codes.
+
+Two tests compare the command with a separate, plain version, on its whole report and on which rows
+it refuses. They draw every kind of wish and requirement at random, with decimals, negative figures,
+steps and blanks, for up to 23 sites. A script runs files of up to 200,000.
+
+It isn't proved that the program never panics, and the proofs are about runs that don't. Indexes and
+arithmetic that the compiler can't prove safe are checked at run time, so a slip there would stop
+the run with exit code 101 and not give a wrong answer.
 
 With five equal wishes and random figures, 10,000 sites take about a second, 30,000 about ten, and
 100,000 over two minutes. The time grows with the number of tradeoffs in a layer.
