@@ -116,7 +116,7 @@ and end where the report's lines are put together.
   `and` and `then` group.
 - That valid CSV is accepted, and that names and values match whatever their case and spaces. The
   proofs take the libraries' word for how CSV is split, text is trimmed and case is ignored.
-- The report's text: that each site and each loss is printed, in order of name, with the right cells.
+- The report's text: that each site and loss is printed, in order of name, with the right cells.
 - Reading the files, printing, warnings, error messages and exit codes.
 
 Two tests compare the command with a separate, plain version, on its whole report and on which rows

@@ -54,6 +54,28 @@ proof fn row_gives_one_site(
   require is_listed_once(plan, columns, row, a), is_listed_once(plan, columns, row, b)
   claim every site in a.eligible { site.name != name_of(columns, row) or b.eligible.has(site) }
   claim every site in a.excluded { site.name != name_of(columns, row) or b.excluded.has(site) }
+
+  // `b` has a site of that name in the same list, and the row settles all that's in it.
+  name = name_of(columns, row)
+  if b.eligible.first_where(site => site.name == name) is some(same) {
+    // Its cells and standings are the row's.
+    prove every site in a.eligible {
+      if site.name == name { site == same }
+    } by {
+      prove site.cells == same.cells
+      prove site.standings == same.standings
+    }
+  }
+
+  if b.excluded.first_where(site => site.name == name) is some(same) {
+    // Its misses are the row's.
+    prove every site in a.excluded {
+      if site.name == name { site == same }
+    } by {
+      prove site.unmet.size == same.unmet.size
+      prove every at in 0..site.unmet.size { site.unmet[at] == same.unmet[at] }
+    }
+  }
 }
 
 proof fn finds_no_more(
