@@ -85,6 +85,11 @@ test "a file of the wrong shape is refused" {
   expect problems(cheap, "site,price\nA,1\nB,1,000\n")[0].starts_with("3: ")
 }
 
+test "a column that nothing reads may be repeated" {
+  found = load(cheap, "site,price,{each("note,note", "note,Note", " , ", ",")}\nA,1,x,y\n")
+  expect found.eligible.map(site => "{site.name}={site.cells[0]}") == ["A=1"]
+}
+
 test "a value that no site has gets one warning" {
   found = load(
     "require zone is not R1, EA wish z: zone is M-2 over M1 over EA, others prefer z",
