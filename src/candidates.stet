@@ -1,5 +1,6 @@
 // Reads the candidate sites from CSV, and sets aside those that miss a requirement.
 import csv
+import system
 import unicode
 import ./brief { Brief, Requirement, Wish }
 import ./goal { Label }
@@ -27,9 +28,16 @@ fn one_problem(line: Int, message: Str) -> BadSites {
   BadSites { problems: [Problem { line, message }] }
 }
 
+// As RFC 4180 defines it, except that LF also ends a line, and that rows may differ in length.
+spec fn is_valid_csv(text: Str) -> Bool {
+  csv.is_table(csv.without_bom(text, true), ',', system.no_limit)
+}
+
 // Returns every row of the file, from the header on, whatever its length. A named reader would stop
 // at the first row of the wrong length, even a blank one.
 fn read_rows(text: Str) -> List<Row> {
+  claim succeeds == is_valid_csv(text)
+
   spec records = csv.table_of(csv.without_bom(text, true), ',')
   claim if succeeds {
     result.size == records.size and every at, row in result { row.cells == records[at] }
@@ -37,6 +45,7 @@ fn read_rows(text: Str) -> List<Row> {
 
   var reader = csv.reader(text, ','), rows = List<Row>()
   while reader.next() { rows.push(Row { line: reader.line, cells: reader.row }) }
+
   rows
 }
 
@@ -48,6 +57,9 @@ fn Row.trimmed(self) -> Row {
 }
 
 fn read_sheet(text: Str) -> Sheet {
+  // Valid CSV is never refused here, whatever its cells hold.
+  claim succeeds == is_valid_csv(text)
+
   // Only the header and the blank rows are left out.
   claim if succeeds {
     read_rows(text) returns rows
