@@ -83,8 +83,9 @@ and end where the report's lines are put together.
   ineligible ones, and nothing else does. It's eligible exactly when it meets every `require` line,
   and a blank cell meets none. An ineligible site's misses are exactly the lines that it fails.
 - Each wish and each requirement reads the column that it names.
-- Once the CSV is read, it's refused exactly if a column that's needed is missing or repeated, or a
-  row has the wrong length, a blank or repeated name, or a cell that matters and can't be judged.
+- A sites file is refused exactly if it isn't valid CSV, a column that the wishes file names is
+  missing or repeated, or a row has the wrong length, a blank or repeated name, or a cell that
+  matters and can't be judged.
 
 **Where a site stands on a wish**
 
@@ -114,8 +115,8 @@ and end where the report's lines are put together.
 
 - That the wishes file is parsed into what it says, such as the order of an `over` list and how
   `and` and `then` group.
-- That valid CSV is accepted, and that names and values match whatever their case and spaces. The
-  proofs take the libraries' word for how CSV is split, text is trimmed and case is ignored.
+- That names and values match whatever their case and the spaces around them. The proofs take the
+  libraries' word for what's valid CSV, and how it's split, text is trimmed and case is ignored.
 - The report's text: that each site and loss is printed, in order of name, with the right cells.
 - Reading the files, printing, warnings, error messages and exit codes.
 

@@ -75,7 +75,6 @@ fn read_sheet(text: Str) -> Sheet {
       and every at, name in first.cells { result.header[at].key == unicode.name_key(name) }
   }
 
-  _ = csv.named_reader(text, ',')  // This refuses a header that repeats a name.
   var rows = read_rows(text)
   if rows.is_empty() { return Sheet { header: [], rows } }
   header = rows.remove(0).cells.map(name => Label(name))
@@ -407,7 +406,7 @@ fn screen(plan: Brief, columns: Columns, sheet: Sheet) -> Candidates {
 }
 
 pub fn read(text: Str, plan: Brief) -> Candidates {
-  // Once the CSV is read, it's refused only for a missing or repeated column, or an unsound row.
+  // Valid CSV is refused only for a missing or repeated column, or an unsound row.
   claim succeeds
     == (read_sheet(text) returns sheet
       and find_columns(sheet.header, plan) returns columns

@@ -80,13 +80,16 @@ test "a file of the wrong shape is refused" {
   expect problems(cheap, "") == ["1: expected a row of column names"]
   expect problems(cheap, "site;price\n")
     == ["1: no column is named `price`. The columns are `site;price`"]
-  expect problems(cheap, "site,price,site\n")[0].starts_with("1: ")
-  expect problems(cheap, "site,price,Price\n") == ["1: more than one column is named `price`"]
+  expect problems("identify sites by site {cheap}", "site,price,site\n")
+    == ["1: more than one column is named `site`"]
+  expect problems(cheap, "site,price,{each("price", "Price")}\n")
+    == ["1: more than one column is named `price`"]
   expect problems(cheap, "site,price\nA,1\nB,1,000\n")[0].starts_with("3: ")
 }
 
 test "a column that nothing reads may be repeated" {
-  found = load(cheap, "site,price,{each("note,note", "note,Note", " , ", ",")}\nA,1,x,y\n")
+  found =
+    load(cheap, "site,price,{each("note,note", "note,Note", " , ", ",", "site,site")}\nA,1,x,y\n")
   expect found.eligible.map(site => "{site.name}={site.cells[0]}") == ["A=1"]
 }
 
