@@ -62,6 +62,11 @@ test "a blank row is skipped, however many cells it has" {
   expect found.eligible.map(site => site.name) == ["A", "B"]
 }
 
+test "a blank row above the header is skipped too" {
+  found = load(cheap, "{each("", "  ", ",", ",,,,")}\nsite,price\nA,1\n")
+  expect found.eligible.map(site => site.name) == ["A"]
+}
+
 test "a row of the wrong length doesn't hide the other bad rows" {
   expect problems(cheap, "site,price\nA,x\nB,1,000\nC\n,2\n") == [
     "2: A: price is `x`, which isn't a plain number, such as 1250000 or -0.75",
