@@ -56,23 +56,21 @@ fn Row.trimmed(self) -> Row {
   Row { line: @line, cells: @cells.map(cell => Text(unicode.trim(cell))) }
 }
 
+spec fn is_header(header: [Label], first: Row?) -> Bool {
+  row = first else return header.is_empty()
+  header.size == row.cells.size
+    and every at, name in row.cells { header[at].key == unicode.name_key(name) }
+}
+
 fn read_sheet(text: Str) -> Sheet {
   // Valid CSV is never refused here, whatever its cells hold.
   claim succeeds == is_valid_csv(text)
 
-  // Only the header and the blank rows are left out.
-  claim if succeeds {
-    read_rows(text) returns rows
-      and result.rows
-        == rows[min(1, rows.size)..]
-          .map(row => row.trimmed())
-          .filter(row => any cell in row.cells { cell != "" })
-  }
-
-  // The header is the first row.
-  claim if succeeds and read_rows(text) returns rows and rows.first() is some(first) {
-    result.header.size == first.cells.size
-      and every at, name in first.cells { result.header[at].key == unicode.name_key(name) }
+  // Blank rows count for nothing, wherever they are. The first of the others is the header, and the
+  // rest are all kept.
+  claim if succeeds and read_rows(text) returns all {
+    filled = all.map(row => row.trimmed()).filter(row => any cell in row.cells { cell != "" })
+    result.rows == filled[min(1, filled.size)..] and is_header(result.header, filled.first())
   }
 
   var rows = read_rows(text)
