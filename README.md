@@ -68,9 +68,9 @@ One `prefer` line, below the wishes, combines all of them:
 A site is eligible if it meets every `require COLUMN …` line. Those take `at least N`, `at most N`,
 `between N and N`, `above N`, `below N`, `is A, B` or `is not A, B`.
 
-The CSV file's first row names its columns. The first column names the sites, unless you write
-`identify sites by COLUMN`. Put double quotes around a name or a value that has spaces, commas, colons
-or parentheses, as in `lowest "Price (USD)"`. `#` begins a comment.
+The CSV file's first row that isn't blank names its columns. The first column names the sites, unless
+you write `identify sites by COLUMN`. Put double quotes around a name or a value that has spaces,
+commas, colons or parentheses, as in `lowest "Price (USD)"`. `#` begins a comment.
 
 ## What's proved, and what's tested
 

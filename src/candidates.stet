@@ -56,6 +56,16 @@ fn Row.trimmed(self) -> Row {
   Row { line: @line, cells: @cells.map(cell => Text(unicode.trim(cell))) }
 }
 
+// Trims every cell, and drops the rows that have nothing left.
+fn without_blanks(take rows: List<Row>) -> List<Row> {
+  claim result
+    == (old rows).map(row => row.trimmed()).filter(row => any cell in row.cells { cell != "" })
+
+  for edit row in rows { row = row.trimmed() }
+  rows.retain(row => row.cells.any(cell => not cell.is_empty()))
+  rows
+}
+
 spec fn is_header(header: [Label], first: Row?) -> Bool {
   row = first else return header.is_empty()
   header.size == row.cells.size
@@ -69,15 +79,13 @@ fn read_sheet(text: Str) -> Sheet {
   // Blank rows count for nothing, wherever they are. The first of the others is the header, and the
   // rest are all kept.
   claim if succeeds and read_rows(text) returns all {
-    filled = all.map(row => row.trimmed()).filter(row => any cell in row.cells { cell != "" })
+    filled = without_blanks(all)
     result.rows == filled[min(1, filled.size)..] and is_header(result.header, filled.first())
   }
 
-  var rows = read_rows(text)
+  var rows = without_blanks(read_rows(text))
   if rows.is_empty() { return Sheet { header: [], rows } }
   header = rows.remove(0).cells.map(name => Label(name))
-  for edit row in rows { row = row.trimmed() }
-  rows.retain(row => row.cells.any(cell => not cell.is_empty()))
   Sheet { header, rows }
 }
 
