@@ -92,6 +92,11 @@ test "a file of the wrong shape is refused" {
   expect problems(cheap, "site,price\nA,1\nB,1,000\n")[0].starts_with("3: ")
 }
 
+test "a mistake in the header is reported on the header's line" {
+  expect problems(cheap, "\n\nsite,cost\n")
+    == ["3: no column is named `price`. The columns are `site`, `cost`"]
+}
+
 test "a column that nothing reads may be repeated" {
   found =
     load(cheap, "site,price,{each("note,note", "note,Note", " , ", ",", "site,site")}\nA,1,x,y\n")
