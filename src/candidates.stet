@@ -22,7 +22,7 @@ pub data Problem { line: Int, message: Text }
 pub data BadSites { problems: List<Problem> }
 
 type Row { line: Int, cells: List<Text> }
-type Sheet { header: List<Label>, rows: List<Row> }
+type Sheet { header_line: Int, header: List<Label>, rows: List<Row> }
 
 fn one_problem(line: Int, message: Str) -> BadSites {
   BadSites { problems: [Problem { line, message }] }
@@ -84,9 +84,9 @@ fn read_sheet(text: Str) -> Sheet {
   }
 
   var rows = without_blanks(read_rows(text))
-  if rows.is_empty() { return Sheet { header: [], rows } }
-  header = rows.remove(0).cells.map(name => Label(name))
-  Sheet { header, rows }
+  if rows.is_empty() { return Sheet { header_line: 1, header: [], rows } }
+  first = rows.remove(0)
+  Sheet { header_line: first.line, header: first.cells.map(name => Label(name)), rows }
 }
 
 spec fn has_column(header: [Label], wanted: Label) -> Bool {
@@ -99,43 +99,42 @@ spec fn is_column(header: [Label], at: Size, wanted: Label) -> Bool {
     and every other in 0..header.size { (header[other].key == wanted.key) == (other == at) }
 }
 
+type BadHeader { message: Text }
+
 fn find_column(header: [Label], wanted: Label) -> Size {
   claim succeeds == has_column(header, wanted)
   claim if succeeds { is_column(header, result, wanted) }
 
   if header.count(name => name.key == wanted.key) > 1 {
-    fail one_problem(1, "more than one column is named `{wanted.text}`")
+    fail BadHeader { message: "more than one column is named `{wanted.text}`" }
   }
 
   header.find_where(name => name.key == wanted.key) else {
     names = header.map(name => "`{name.text}`").join(", ")
-    fail one_problem(1, "no column is named `{wanted.text}`. The columns are {names}")
+    fail BadHeader { message: "no column is named `{wanted.text}`. The columns are {names}" }
   }
 }
 
 // A value that no site has may be a typo, which would quietly let the wrong sites through.
-fn Sheet.unseen_labels(self, column: Label, labels: [Label]) -> List<Text> {
-  if labels.is_empty() { return [] }
-  at = find_column(@header, column)
+fn Sheet.unseen_labels(self, column: Label, at: Size, labels: [Label]) -> List<Text> {
   seen = Set.of(@rows.map(row => Label(row.cells[at]).key))
   labels
     .filter(label => not seen.has(label.key))
     .map(label => "no site has `{label.text}` as its {column.text}")
 }
 
-fn Sheet.warnings(self, plan: Brief) -> List<Text> {
-  claim if has_columns(@header, plan) { never fails }
-
+fn Sheet.warnings(self, plan: Brief, columns: Columns) -> List<Text> {
   var warnings = Set<Text>()
-  for requirement in plan.requirements {
+  for at, requirement in plan.requirements {
     if requirement.condition is :one_of(labels) | :none_of(labels) {
-      warnings.extend(@unseen_labels(requirement.column, labels))
+      warnings.extend(@unseen_labels(requirement.column, columns.requirements[at], labels))
     }
   }
 
-  for wish in plan.wishes {
+  for at, wish in plan.wishes {
     if wish.goal is :label(tiers) {
-      warnings.extend(@unseen_labels(wish.column, tiers.listed.flat_map(tier => tier)))
+      labels = tiers.listed.flat_map(tier => tier)
+      warnings.extend(@unseen_labels(wish.column, columns.wishes[at], labels))
     }
   }
 
@@ -213,7 +212,7 @@ fn find_columns(header: [Label], plan: Brief) -> Columns {
   claim succeeds == has_columns(header, plan)
   claim if succeeds { are_columns(header, result, plan) }
 
-  if header.is_empty() { fail one_problem(1, "expected a row of column names") }
+  if header.is_empty() { fail BadHeader { message: "expected a row of column names" } }
   Columns {
     name: if plan.name_column is some(column) { find_column(header, column) } else { 0 },
     requirements: plan.requirements.map(requirement => find_column(header, requirement.column)),
@@ -432,8 +431,12 @@ pub fn read(text: Str, plan: Brief) -> Candidates {
   }
 
   sheet = read_sheet(text) catch e { fail one_problem(e.line, "{e.kind.message()}") }
-  var found = screen(plan, find_columns(sheet.header, plan), sheet)
-  found.warnings = sheet.warnings(plan)
+  columns = find_columns(sheet.header, plan) catch e {
+    fail one_problem(sheet.header_line, e.message)
+  }
+
+  var found = screen(plan, columns, sheet)
+  found.warnings = sheet.warnings(plan, columns)
   found
 }
 

@@ -143,6 +143,14 @@ test "a typo is warned of wherever it is, and an ineligible site's value isn't o
   expect found.warnings == ["no site has `MZ` as its zone", "no site has `M0` as its zone"]
 }
 
+test "a value is looked for in its own column" {
+  found = load(
+    "require a is not X require b is not X wish c: c is X wish d: d is X prefer c and d",
+    "site,d,c,b,a\nA,Y,X,Y,X\n",
+  )
+  expect found.warnings == ["no site has `X` as its b", "no site has `X` as its d"]
+}
+
 test "a no-break space is a space" {
   found =
     load("wish w: lowest price blanks last prefer w", "site,price\nA\u{a0},\u{a0}5\nB,\u{a0}\n")
