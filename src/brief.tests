@@ -67,6 +67,11 @@ test "keywords and the names of wishes have to match exactly" {
   expect problem("{three}Prefer a").starts_with("4:1: expected the next")
 }
 
+test "a comment doesn't swallow the next line" {
+  source = "# No floods.\u{2028}require flood is not AE\n{three}prefer a and b and c"
+  expect parse(source).requirements.map(requirement => requirement.written) == ["flood is not AE"]
+}
+
 test "there's at most one `identify` line" {
   expect problem("identify sites by a\nidentify sites by b")
     == "2:1: there's already an `identify` line"
