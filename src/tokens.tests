@@ -11,6 +11,28 @@ test "quotes hold anything but a line break" {
   expect Tokens(`" "`) fails scan.ParseError { message: "these quotes are empty", .. }
 }
 
+type Piece = word | space | hash | quote | comma | line_break
+
+// Returns the tokens of a file that's made of these pieces, or none if it's refused.
+fn read_pieces(pieces: [Piece], line_break: Str) -> List<Text>? {
+  source = pieces.map(piece => Text(match piece {
+    :word => "a"
+    :space => " "
+    :hash => "#"
+    :quote => "\""
+    :comma => ","
+    :line_break => line_break
+  }))
+
+  texts(source.join("")) catch _ { return none }
+}
+
+// These are all the line breaks that Unicode has, besides LF.
+test "a file means the same whatever its line breaks" (pieces: List<Piece>) {
+  line_break = each("\r\n", "\r", "\u{b}", "\u{c}", "\u{85}", "\u{2028}", "\u{2029}")
+  expect read_pieces(pieces, line_break) == read_pieces(pieces, "\n")
+}
+
 test "a phrase is consumed whole or not at all" {
   var tokens = Tokens("at most 5 , 6")
   expect not tokens.eat("at least")
