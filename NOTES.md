@@ -41,5 +41,7 @@
 - Both files are UTF-8, and the CSV is separated by commas. Control characters print as U+FFFD.
 - If the report can't be written in full, as on a full disk, the exit code is 101. If its reader
   goes away, it's 141.
-- Line breaks in a wishes file count as spaces, so a statement can run over several lines.
-  Parentheses nest fewer than 1,000 deep.
+- Line breaks in a wishes file count as spaces, so a statement can run over several lines. Any of
+  Unicode's line breaks ends a comment, and none may be inside quotes. An error's line counts only
+  LF and CR LF.
+- Parentheses nest fewer than 1,000 deep.

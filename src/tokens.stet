@@ -18,11 +18,13 @@ pub type Tokens { source: Text, items: List<Token>, pub readonly at: Size = 0 }
 
 fn is_punctuation(char: Char) -> Bool { char is '(' | ')' | ',' | ':' }
 
+fn is_line_break(char: Char) -> Bool { char is '\n'..='\r' | '\u{85}' | '\u{2028}' | '\u{2029}' }
+
 // Reads what follows an opening quote. As in a CSV file, two quotes stand for one.
 fn read_quoted(edit input: scan.Scanner, start: Size) -> Text {
   var text = ""
   loop {
-    text += input.eat_chars_while(char => char is not '"' | '\n')
+    text += input.eat_chars_while(char => char != '"' and not is_line_break(char))
     if not input.eat("\"") { fail input.error_at(start, "this quote isn't closed") }
     if not input.eat("\"") { break }
     text += "\""
@@ -40,7 +42,7 @@ pub fn Tokens.new(file: Str) -> Tokens {
     if next.is_space() {
       _ = input.eat_chars_while(char => char.is_space())
     } else if input.eat("#") {
-      _ = input.eat_chars_while(char => char is not '\n' | '\r')
+      _ = input.eat_chars_while(char => not is_line_break(char))
     } else if input.eat("\"") {
       text = read_quoted(edit input, offset)
       items.push(Token { kind: :quoted, text, written: input.text_since(offset), offset })
