@@ -7,6 +7,17 @@
   cancel a loss on `a` or `b`, and three sites could beat each other in a circle, leaving no top layer.
 - **What makes a site eligible?** SPEC.md doesn't say. Here it has to meet every `require` line.
 - **Are 35 and 45 acres a tie for "around 40"?** Here they are, so the next priority decides.
+- **Should a value that only resembles a listed one get a warning?** Here it doesn't. `is not AE`
+  lets through `AE, X`, `N/A`, `AE` with a zero-width space after it, and a cell that has only that
+  space. `Zone AE` with two spaces, or a no-break space, isn't `Zone AE`. Such a site can come first.
+  The command could instead match more loosely, or list the values that each `is not` let through.
+- **Will anyone rank a whole county's parcels?** SPEC.md gives no size. Here 10,000 sites are quick,
+  but 100,000 with many tradeoffs take a minute or two. An index for each layer should cut that, at
+  the cost of more code and a longer proof.
+- **Should figures with over 20 decimal places be rounded?** Here they're refused, though a mapping
+  program may export a distance near zero as `5.551115123125783e-17`.
+- **Should a second header be refused,** as when two CSV files are joined end to end? Here it's read
+  as a site. It's refused if a figure is read from it, but can otherwise be listed, or even ranked.
 
 ## Rules that must always hold
 
@@ -34,7 +45,7 @@
 - A wish that the `prefer` line leaves out is an error. It may use a wish more than once.
 - An ineligible site's cells are checked only for the requirements, and not for the wishes.
 - If any row has an error, each such row is reported and nothing is ranked. That includes a row with
-  too many or too few cells.
+  too many or too few cells. If columns are missing or repeated, only the first is reported.
 - A file that isn't valid CSV, as with a misplaced quote, is refused at its first such mistake.
 - Numbers are exact, with up to 17 digits before the point and 20 after it. They may have an
   exponent, but no commas, units or currency signs. Any other number is refused.

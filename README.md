@@ -66,11 +66,13 @@ One `prefer` line, below the wishes, combines all of them:
 - Parentheses group them. Without any, `a and b then c` means `(a and b) then c`.
 
 A site is eligible if it meets every `require COLUMN …` line. Those take `at least N`, `at most N`,
-`between N and N`, `above N`, `below N`, `is A, B` or `is not A, B`.
+`between N and N`, `above N`, `below N`, `is A, B` or `is not A, B`. `is` compares the whole cell, so
+`is not AE` lets `AE/X` and `unknown` through. If a column may be untidy, list the values you allow.
 
 The CSV file's first row that isn't blank names its columns. The first column names the sites, unless
 you write `identify sites by COLUMN`. Put double quotes around a name or a value that has spaces,
-commas, colons or parentheses, as in `lowest "Price (USD)"`. `#` begins a comment.
+commas, colons or parentheses, as in `lowest "Price (USD)"`. `#` begins a comment, unless it's in
+quotes or follows a word with no space, as in `Lot#4`.
 
 ## What's proved, and what's tested
 
@@ -83,8 +85,8 @@ and end where the report's lines are put together.
   ineligible ones, and nothing else does. It's eligible exactly when it meets every `require` line,
   and a blank cell meets none. An ineligible site's misses are exactly the lines that it fails.
 - Each wish and each requirement reads the column that it names.
-- A sites file is refused exactly if it isn't valid CSV, a column that the wishes file names is
-  missing or repeated, or a row has the wrong length, a blank or repeated name, or a cell that
+- A UTF-8 sites file is refused exactly if it isn't valid CSV, a column that the wishes file names
+  is missing or repeated, or a row has the wrong length, a blank or repeated name, or a cell that
   matters and can't be judged.
 
 **Where a site stands on a wish**
@@ -100,7 +102,8 @@ and end where the report's lines are put together.
 
 - The top layer is exactly the eligible sites that nothing beats, and each later layer is exactly
   those that nothing beats once the layers above are taken away. Each eligible site is in one layer.
-- Among equals, a gain never cancels a loss. A lower priority only breaks ties.
+- Among equals, a gain never cancels a loss. A lower priority only breaks ties. A worse figure in
+  the same step is a tie, and not a loss.
 - Each loser has a winner from the layer just above, which does beat it. If several do, it's the
   best on the wishes in the order of the `prefer` line, and then the first by name.
 - There's at least one deciding wish, the loser is worse on each of them, and no reason is left out:
@@ -128,5 +131,6 @@ It isn't proved that the program never panics, and the proofs are about runs tha
 arithmetic that the compiler can't prove safe are checked at run time, so a slip there would stop
 the run with exit code 101 and not give a wrong answer.
 
-With five equal wishes and random figures, 10,000 sites take about a second, 30,000 about ten, and
-100,000 over two minutes. The time grows with the number of tradeoffs in a layer.
+With five equal wishes and random figures, 10,000 sites take about a second, 30,000 up to ten, and
+100,000 about two minutes. The time grows with the number of tradeoffs in a layer, so even three
+wishes that pull against each other, such as size, distance and price, take 45 seconds for 100,000.
