@@ -33,8 +33,8 @@ spec fn is_valid_csv(text: Str) -> Bool {
   csv.is_table(csv.without_bom(text, true), ',', system.no_limit)
 }
 
-// Returns every row of the file, from the header on, whatever its length. A named reader would stop
-// at the first row of the wrong length, even a blank one.
+// Returns every row of the file, whatever its length. A named reader would stop at the first row of
+// the wrong length, even a blank one, and would refuse any repeated column.
 fn read_rows(text: Str) -> List<Row> {
   claim succeeds == is_valid_csv(text)
 
@@ -45,7 +45,6 @@ fn read_rows(text: Str) -> List<Row> {
 
   var reader = csv.reader(text, ','), rows = List<Row>()
   while reader.next() { rows.push(Row { line: reader.line, cells: reader.row }) }
-
   rows
 }
 
