@@ -1,24 +1,5 @@
 # Notes
 
-## Open questions
-
-- **Does a lower priority settle a tradeoff above it?** SPEC.md doesn't say. Here it doesn't: in
-  `(a and b) then c`, `c` counts only between sites that tie on both `a` and `b`. Otherwise `c` would
-  cancel a loss on `a` or `b`, and three sites could beat each other in a circle, leaving no top layer.
-- **What makes a site eligible?** SPEC.md doesn't say. Here it has to meet every `require` line.
-- **Are 35 and 45 acres a tie for "around 40"?** Here they are, so the next priority decides.
-- **Should a value that only resembles a listed one get a warning?** Here it doesn't. `is not AE`
-  lets through `AE, X`, `N/A`, `AE` with a zero-width space after it, and a cell that has only that
-  space. `Zone AE` with two spaces, or a no-break space, isn't `Zone AE`. Such a site can come first.
-  The command could instead match more loosely, or list the values that each `is not` let through.
-- **Will anyone rank a whole county's parcels?** SPEC.md gives no size. Here 10,000 sites are quick,
-  but 100,000 with many tradeoffs take a minute or two. An index for each layer should cut that, at
-  the cost of more code and a longer proof.
-- **Should figures with over 20 decimal places be rounded?** Here they're refused, though a mapping
-  program may export a distance near zero as `5.551115123125783e-17`.
-- **Should a second header be refused,** as when two CSV files are joined end to end? Here it's read
-  as a site. It's refused if a figure is read from it, but can otherwise be listed, or even ranked.
-
 ## Rules that must always hold
 
 1. No site in the top layer is beaten by another eligible site. Each later layer is exactly the
@@ -34,6 +15,7 @@
 
 - The winner that's named is from the layer just above. If several there beat the loser, it's the
   best on the wishes in the order that the `prefer` line has them, and then the first by name.
+- Figures that are equally far from a target tie, as 35 and 45 do for `around 40`.
 - Sites in a layer, and ineligible ones, are listed by name, in byte order: `Lot 10` before `Lot 2`.
 - A site's name can't be blank or repeated.
 - Site names, column names and values match whatever their case or the spaces around them. Keywords
@@ -48,7 +30,7 @@
   too many or too few cells. If columns are missing or repeated, only the first is reported.
 - A file that isn't valid CSV, as with a misplaced quote, is refused at its first such mistake.
 - Numbers are exact, with up to 17 digits before the point and 20 after it. They may have an
-  exponent, but no commas, units or currency signs. Any other number is refused.
+  exponent, but no commas, units or currency signs. Any other number is refused, and not rounded.
 - Both files are UTF-8, and the CSV is separated by commas. Control characters print as U+FFFD.
 - If the report can't be written in full, as on a full disk, the exit code is 101. If its reader
   goes away, it's 141.
@@ -56,3 +38,4 @@
   Unicode's line breaks ends a comment, and none may be inside quotes. An error's line counts only
   LF and CR LF.
 - Parentheses nest fewer than 1,000 deep.
+- Ten thousand sites is the size that has to be quick. More are accepted, but may take minutes.
