@@ -153,3 +153,31 @@ test "the rows that are refused are those that the model refuses" (seed: u32) wi
     for at, start in expected { expect messages[at].starts_with(start) }
   })
 }
+
+const no_figures =
+  "wish flood: flood_zone is not AE\nwish zoning: zoning is not R1\nprefer flood and zoning\n"
+
+test "a second header is refused" with scenarios {
+  sites = each(
+    "site,flood_zone,zoning\nMarsh,AE,M1\nsite,flood_zone,zoning\nOrchard,X,R1\n",
+    "\u{feff}site,flood_zone,zoning\r\nMarsh,AE,M1\r\n\u{feff}Site, Zoning ,FLOOD_ZONE\r\nOrchard,R1,X\r\n",
+  )
+  with_tool(() => {
+    write_file("wishes", no_figures)
+    expect run_command("wishes -", input: sites) == CommandResult {
+      exit_code: 1,
+      stderr: "unbeaten: standard input:3: this row repeats the header\n",
+    }
+  })
+}
+
+test "a site that's merely called Site is ranked" with scenarios {
+  with_tool(() => {
+    write_file("wishes", no_figures)
+    expect run_command("wishes -", input: "site,flood_zone,zoning\nMarsh,AE,M1\nSite,X,R1\n")
+      == CommandResult {
+        stdout: "Preference: flood and zoning\n\nLayer 1 (unbeaten)\n"
+          + "  Marsh: flood AE, zoning M1\n  Site: flood X, zoning R1\n",
+      }
+  })
+}
