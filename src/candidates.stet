@@ -67,8 +67,9 @@ fn without_blanks(take rows: List<Row>) -> List<Row> {
 
 spec fn is_header(header: [Label], first: Row?) -> Bool {
   row = first else return header.is_empty()
-  header.size == row.cells.size
-    and every at, name in row.cells { header[at].key == unicode.name_key(name) }
+  header.size == row.cells.size and every at, name in row.cells {
+    header[at].text == name and header[at].key == unicode.name_key(name)
+  }
 }
 
 fn read_sheet(text: Str) -> Sheet {
@@ -86,6 +87,14 @@ fn read_sheet(text: Str) -> Sheet {
   if rows.is_empty() { return Sheet { header_line: 1, header: [], rows } }
   first = rows.remove(0)
   Sheet { header_line: first.line, header: first.cells.map(name => Label(name)), rows }
+}
+
+// Each file that was joined on may have brought a byte order mark with it.
+fn unmarked_key(name: Str) -> Text { unicode.name_key(name.trim_prefix("\u{feff}")) }
+
+// Whether a row has just the header's names, in any order.
+spec fn is_second_header(header: [Label], row: [Text]) -> Bool {
+  is_permutation(row.map(cell => unmarked_key(cell)), header.map(name => unmarked_key(name.text)))
 }
 
 spec fn has_column(header: [Label], wanted: Label) -> Bool {
@@ -312,12 +321,13 @@ spec fn name_key_of(columns: Columns, row: Row) -> Str {
   unicode.name_key(name_of(columns, row.cells))
 }
 
-// Whether the first `count` rows are complete and readable, and each has a name of its own.
+// Whether the first `count` rows are complete and readable sites, each with a name of its own.
 spec fn are_sound(plan: Brief, columns: Columns, sheet: Sheet, count: Int) -> Bool {
   opaque
   count <= sheet.rows.size and every at in 0..count {
     row = sheet.rows[at]
     row.cells.size == sheet.header.size
+      and not is_second_header(sheet.header, row.cells)
       and not name_of(columns, row.cells).is_empty()
       and (every earlier in 0..at {
         name_key_of(columns, sheet.rows[earlier]) != name_key_of(columns, row)
@@ -423,6 +433,11 @@ pub fn read(text: Str, plan: Brief) -> Candidates {
     read_sheet(text) returns sheet
       and find_columns(sheet.header, plan) returns columns
       and accounts_for(plan, columns, sheet.rows, result)
+  }
+
+  // Whatever the wishes read, a file with a second header gives no sites to report.
+  claim if succeeds and read_sheet(text) returns sheet {
+    every row in sheet.rows { not is_second_header(sheet.header, row.cells) }
   }
 
   claim if succeeds {

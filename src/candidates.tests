@@ -1,3 +1,5 @@
+import random
+
 const cheap = "wish cost: lowest price prefer cost"
 
 fn load(wishes: Str, sites: Str) -> Candidates { read(sites, brief.parse(wishes)) }
@@ -119,6 +121,41 @@ test "every kind of mistake is reported on the line where its row begins" (gaps:
   }
 
   expect problems(cheap, sites).map(problem => problem.cut(':').0.to_int()) == [bad_line]
+}
+
+// Writes a header as another program might, with the names in any order and any case.
+fn header_line(edit rng: random.Rng, take names: List<Text>) -> Text {
+  rng.shuffle(edit names)
+  cells = names.map(name => [name, name.upper_ascii(), " {name} ", "\"{name}\""][rng.below(4)])
+  "{["", "\u{feff}"][rng.below(2)]}{cells.join(",")}{["\n", "\r\n"][rng.below(2)]}"
+}
+
+test "each header of files that were joined is one mistake, on its line" (seed: u32) {
+  wishes = each(
+    cheap,
+    "wish z: zone is not R1 prefer z",
+    "require zone is M1 {cheap}",
+    "identify sites by zone {cheap}",
+  )
+
+  var rng = random.new(seed), expected = List<Text>()
+  var sites = "{["", "\u{feff}", "\n\u{feff}"][rng.below(3)]}site,price,zone,note,note,\n"
+  for file in 0..rng.between(1, 4) {
+    // The first site has a column's name, which a header mustn't be reported for taking.
+    sites += if file == 0 { "Site,1,Zone,\"two\nlines\",,\n" } else { "S{file},1,M{file},,,\n\n" }
+    expected.push("{sites.count("\n") + 1}: this row repeats the header")
+    sites += header_line(edit rng, ["site", "price", "zone", "note", "note", ""])
+  }
+
+  // Nor does a header hide another bad row.
+  expected.push("{sites.count("\n") + 1}: this site has no name")
+  expect problems(wishes, sites + ",1,,,,\n") == expected
+}
+
+test "a row with only some of the header's names is a site" {
+  row = each("site,zone,x", "site,site,site", "zone,site,site", "sites,zone,zone", "site,zone,")
+  found = load("identify sites by site wish s: site is not A prefer s", "site,zone,zone\n{row}\n")
+  expect found.eligible.size == 1
 }
 
 test "a column that nothing reads may be repeated" {
