@@ -10,6 +10,7 @@
 5. The order of the sites in the file never changes the answer.
 6. Every loser is shown a site that really beats it, and the wishes that really decided.
 7. A figure is never guessed, and never rounded unless a wish asks for that.
+8. A repeated header never appears in a report.
 
 ## Other rules
 
@@ -29,6 +30,9 @@
 - If any row has an error, each such row is reported and nothing is ranked. That includes a row with
   too many or too few cells. If columns are missing or repeated, only the first is reported.
 - A file that isn't valid CSV, as with a misplaced quote, is refused at its first such mistake.
+- A row is a second header if it has each of the header's names as often as the header does, and
+  nothing else. So in a file with one column, no site can have that column's name. A byte order mark
+  before any of the names is overlooked, and so is one before the quote that begins such a row.
 - Numbers are exact, with up to 17 digits before the point and 20 after it. They may have an
   exponent, but no commas, units or currency signs. Any other number is refused, and not rounded.
 - Both files are UTF-8, and the CSV is separated by commas. Control characters print as U+FFFD.

@@ -74,6 +74,10 @@ you write `identify sites by COLUMN`. Put double quotes around a name or a value
 commas, colons or parentheses, as in `lowest "Price (USD)"`. `#` begins a comment, unless it's in
 quotes or follows a word with no space, as in `Lot#4`.
 
+A later row that has just the header's names, in any order, is a mistake. If you join two files,
+take out the second header, and check that the columns are in the same order. A header with other
+names isn't recognized as one.
+
 ## What's proved, and what's tested
 
 The proofs hold for any sites file and any wishes. They begin once the wishes file has been parsed,
@@ -86,8 +90,8 @@ and end where the report's lines are put together.
   and a blank cell meets none. An ineligible site's misses are exactly the lines that it fails.
 - Each wish and each requirement reads the column that it names.
 - A UTF-8 sites file is refused exactly if it isn't valid CSV, a column that the wishes file names
-  is missing or repeated, or a row has the wrong length, a blank or repeated name, or a cell that
-  matters and can't be judged.
+  is missing or repeated, or a row repeats the header or has the wrong length, a blank or repeated
+  name, or a cell that matters and can't be judged.
 
 **Where a site stands on a wish**
 
@@ -118,8 +122,9 @@ and end where the report's lines are put together.
 
 - That the wishes file is parsed into what it says, such as the order of an `over` list and how
   `and` and `then` group.
-- That names and values match whatever their case and the spaces around them. The proofs take the
-  libraries' word for what's valid CSV, and how it's split, text is trimmed and case is ignored.
+- That names and values match whatever their case and the spaces around them, and a second header
+  whatever its byte order mark. The proofs take the libraries' word for what's valid CSV, and how
+  it's split, text is trimmed and case is ignored.
 - The report's text: that each site and loss is printed, in order of name, with the right cells.
 - Reading the files, printing, warnings, error messages and exit codes.
 

@@ -97,6 +97,16 @@ spec fn is_second_header(header: [Label], row: [Text]) -> Bool {
   is_permutation(row.map(cell => unmarked_key(cell)), header.map(name => unmarked_key(name.text)))
 }
 
+fn has_same_keys(row: [Text], keys: [Text]) -> Bool {
+  claim result == is_permutation(row.map(cell => unmarked_key(cell)), keys)
+
+  // The first test is only for speed. It nearly always stops at the first cell.
+  row.all(cell => keys.has(unmarked_key(cell)))
+    and row.map(cell => unmarked_key(cell)).sorted() == keys.sorted()
+}
+
+fn second_header(line: Int) -> Problem { Problem { line, message: "this row repeats the header" } }
+
 spec fn has_column(header: [Label], wanted: Label) -> Bool {
   header.count(name => name.key == wanted.key) == 1
 }
@@ -373,6 +383,7 @@ fn screen(plan: Brief, columns: Columns, sheet: Sheet) -> Candidates {
   claim if succeeds { accounts_for(plan, columns, sheet.rows, result) }
   claim if succeeds { is_by_name(result.excluded) }
 
+  header_keys = sheet.header.map(name => unmarked_key(name.text))
   var found = Candidates { eligible: [], excluded: [], warnings: [] }
   var problems = List<Problem>(), lines_by_name = Map<Text, Int>()
   for at, Row { line, cells } in sheet.rows {
@@ -389,6 +400,11 @@ fn screen(plan: Brief, columns: Columns, sheet: Sheet) -> Candidates {
 
     if cells.size != sheet.header.size {
       problems.push(Problem { line, message: "{csv.ErrorKind.wrong_cell_count.message()}" })
+      continue
+    }
+
+    if has_same_keys(cells, header_keys) {
+      problems.push(second_header(line))
       continue
     }
 
@@ -419,6 +435,19 @@ fn screen(plan: Brief, columns: Columns, sheet: Sheet) -> Candidates {
   found
 }
 
+// A second header that begins with a byte order mark and then a quote isn't valid CSV. If that's
+// the mistake, this reports the bad rows as if the mark weren't there.
+fn invalid_csv(text: Str, plan: Brief, mistake: csv.ParseError) -> BadSites {
+  {
+    sheet = read_sheet(text.replace("\n\u{feff}\"", "\n\""))
+    _ = screen(plan, find_columns(sheet.header, plan), sheet)
+  } catch e {
+    if e is BadSites(bad) and bad.problems.has(second_header(mistake.line)) { return bad }
+  }
+
+  one_problem(mistake.line, "{mistake.kind.message()}")
+}
+
 pub fn read(text: Str, plan: Brief) -> Candidates {
   // Valid CSV is refused only for a missing or repeated column, or an unsound row.
   claim succeeds
@@ -444,7 +473,7 @@ pub fn read(text: Str, plan: Brief) -> Candidates {
     every site in result.eligible { site.standings.size == plan.wishes.size }
   }
 
-  sheet = read_sheet(text) catch e { fail one_problem(e.line, "{e.kind.message()}") }
+  sheet = read_sheet(text) catch e { fail invalid_csv(text, plan, e) }
   columns = find_columns(sheet.header, plan) catch e {
     fail one_problem(sheet.header_line, e.message)
   }

@@ -152,6 +152,11 @@ test "each header of files that were joined is one mistake, on its line" (seed: 
   expect problems(wishes, sites + ",1,,,,\n") == expected
 }
 
+test "a byte order mark before a quote is overlooked only in a header" {
+  expect problems(cheap, "site,price\nA,x\n\u{feff}\"B\",1\nsite,price\n")
+    == ["3: an unquoted cell contains a quote"]
+}
+
 test "a row with only some of the header's names is a site" {
   row = each("site,zone,x", "site,site,site", "zone,site,site", "sites,zone,zone", "site,zone,")
   found = load("identify sites by site wish s: site is not A prefer s", "site,zone,zone\n{row}\n")
