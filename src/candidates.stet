@@ -4,6 +4,7 @@ import system
 import unicode
 import ./brief { Brief, Requirement, Wish }
 import ./goal { Label }
+import ./lookalike
 import ./number
 import ./preference { Standing }
 import ./ranking { Site }
@@ -141,7 +142,29 @@ fn Sheet.unseen_labels(self, column: Label, at: Size, labels: [Label]) -> List<T
     .map(label => "no site has `{label.text}` as its {column.text}")
 }
 
+// Whether `told` has every lookalike in a row, under each line that lists values.
+spec fn warns_of(plan: Brief, columns: Columns, row: [Text], told: [Text]) -> Bool {
+  (every at, requirement in plan.requirements {
+    if requirement.condition is :one_of(labels) | :none_of(labels) {
+      lookalike.is_warned_of(
+        requirement.column,
+        cell_of(columns.requirements, at, row),
+        labels,
+        told,
+      )
+    }
+  })
+    and every at, wish in plan.wishes {
+      if wish.goal is :label(tiers) {
+        labels = tiers.listed.flat_map(tier => tier)
+        lookalike.is_warned_of(wish.column, cell_of(columns.wishes, at, row), labels, told)
+      }
+    }
+}
+
 fn Sheet.warnings(self, plan: Brief, columns: Columns) -> List<Text> {
+  claim every row in @rows { warns_of(plan, columns, row.cells, result) }
+
   var warnings = Set<Text>()
   for at, requirement in plan.requirements {
     if requirement.condition is :one_of(labels) | :none_of(labels) {
@@ -462,6 +485,13 @@ pub fn read(text: Str, plan: Brief) -> Candidates {
     read_sheet(text) returns sheet
       and find_columns(sheet.header, plan) returns columns
       and accounts_for(plan, columns, sheet.rows, result)
+  }
+
+  // No lookalike goes unmentioned, whether its site is eligible or not.
+  claim if succeeds
+      and read_sheet(text) returns sheet
+      and find_columns(sheet.header, plan) returns columns {
+    every row in sheet.rows { warns_of(plan, columns, row.cells, result.warnings) }
   }
 
   // Whatever the wishes read, a file with a second header gives no sites to report.

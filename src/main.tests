@@ -127,6 +127,17 @@ test "the whole report matches a plain model, in any order of rows" (seed: u32) 
     expect result.exit_code == 0
     expect result.stdout == model.report(rules, lots)
 
+    // The model doesn't keep the case that a column or a value was written in.
+    warnings = result.stderr.lines()
+    expected = model.lookalikes(rules, lots).map(((column, cell, label)) => {
+      "{samples.columns[column]} `{cell}` resembles `{label}`, but doesn't match it"
+    })
+
+    expect Set.of(
+      warnings.filter(line => not line.contains("no site has")).map(line => line.lower_ascii())
+    ) == Set.of(expected.map(line => "unbeaten: warning: {line.lower_ascii()}"))
+    expect Set.of(warnings).size == warnings.size
+
     sampler.shuffle(edit lots)
     expect run_command("wishes -", input: sampler.sites_file(lots)) == result
   })

@@ -214,3 +214,39 @@ pub fn is_refused(rules: Rules, lot: Lot) -> Bool {
   missed(rules, lot).is_empty()
     and rules.wishes.any(wish => not can_judge(wish, lot.cells[wish.column].value))
 }
+
+// The words of a text in capitals, with one space before and after each.
+fn spaced(text: Str) -> Text {
+  var kept = ""
+  for char in text.chars {
+    kept.push_char(if char is 'A'..='Z' | '0'..='9' { char } else { ' ' })
+  }
+
+  " {kept.words().list().join(" ")} "
+}
+
+fn listed(kind: Kind) -> List<Text> {
+  match kind {
+    :meeting(:among(labels)) | :meeting(:not_among(labels)) => labels
+    :in_order(groups) => groups.flatten().filter(label => label != "others")
+    else => []
+  }
+}
+
+// Each cell that resembles a listed value, as its column, the cell and the value.
+pub fn lookalikes(rules: Rules, lots: [Lot]) -> List<(Size, Text, Text)> {
+  lines = rules.requirements.map(each => (each.column, listed(:meeting(each.check))))
+    + rules.wishes.map(wish => (wish.column, listed(wish.kind)))
+  var found = List<(Size, Text, Text)>()
+  for (column, labels) in lines {
+    for lot in lots {
+      if lot.cells[column].value is :label(own) and not labels.has(own) {
+        for label in labels {
+          if spaced(own).contains(spaced(label)) { found.push((column, own, label)) }
+        }
+      }
+    }
+  }
+
+  found
+}

@@ -3,8 +3,8 @@ import random
 import ./model { Cell, Check, Kind, Lot, Requirement, Rules, Tree, Wish }
 
 // The first three columns hold figures, and the others hold labels.
-const columns: List<Text> = ["miles", "acres", "price", "zone", "soil"]
-const labels: List<Text> = ["M2", "M1", "MX", "4", "4.0"]
+pub const columns: List<Text> = ["miles", "acres", "price", "zone", "soil"]
+const labels: List<Text> = ["M2", "M1", "M1/M2", "4", "4.0"]
 
 fn has_figures(column: Size) -> Bool { column < 3 }
 
