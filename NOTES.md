@@ -7,10 +7,11 @@
 2. Among equally important wishes, a gain on one never cancels a loss on another.
 3. A lower priority counts only between sites that tie on everything ranked above it.
 4. Each eligible site appears in exactly one layer, and a site that isn't eligible appears in none.
-5. The order of the sites in the file never changes the answer.
+5. The order of the sites in the file never changes the answer or the warnings.
 6. Every loser is shown a site that really beats it, and the wishes that really decided.
 7. A figure is never guessed, and never rounded unless a wish asks for that.
 8. A repeated header never appears in a report.
+9. A cell that resembles a listed value gets a warning, and the ranking is what it would be without.
 
 ## Other rules
 
@@ -25,6 +26,12 @@
   `blanks last`. A row that's all blank is skipped.
 - A value that a wish with `over` doesn't list is an error, unless the wish has `others`.
 - A value in the wishes file that no site has gets a warning, since it may be a typo.
+- The letters and digits that make up a word are those of any script. An accented letter is one
+  letter, even if it was typed as two characters. In quotes, `"others"` is a value like any other.
+- A warning spells the cell as the sites file does, and the column and the value as the wishes file
+  does. So `AE/X` and `ae/x` get a line each. The same line is printed only once.
+- Warnings go by `require` line and then by wish. For each, the values that no site has come first,
+  and then the lookalikes in byte order. A file that's refused gets no warnings.
 - A wish that the `prefer` line leaves out is an error. It may use a wish more than once.
 - An ineligible site's cells are checked only for the requirements, and not for the wishes.
 - If any row has an error, each such row is reported and nothing is ranked. That includes a row with

@@ -67,7 +67,7 @@ One `prefer` line, below the wishes, combines all of them:
 
 A site is eligible if it meets every `require COLUMN …` line. Those take `at least N`, `at most N`,
 `between N and N`, `above N`, `below N`, `is A, B` or `is not A, B`. `is` compares the whole cell, so
-`is not AE` lets `AE/X` and `unknown` through. If a column may be untidy, list the values you allow.
+`is not AE` lets `AE/X` through, though with a warning (see below).
 
 The CSV file's first row that isn't blank names its columns. The first column names the sites, unless
 you write `identify sites by COLUMN`. Put double quotes around a name or a value that has spaces,
@@ -77,6 +77,22 @@ quotes or follows a word with no space, as in `Lot#4`.
 A later row that has just the header's names, in any order, is a mistake. If you join two files,
 take out the second header, and check that the columns are in the same order. A header with other
 names isn't recognized as one.
+
+## Lookalike values
+
+If a cell only resembles a value that a `require` or a `wish` lists, standard error gets a line like
+this, whether the site is eligible or not. The report and the exit code don't change.
+
+    unbeaten: warning: flood_zone `AE/X` resembles `AE`, but doesn't match it
+
+A text's words are its runs of letters and digits, whatever their case. A cell resembles a value if
+it matches none of that line's values, but has all of that value's words, next to each other and in
+order. So `AE/X`, `Zone AE` and `AE` with a zero-width space after it resemble `AE`, and `AE2`
+doesn't. Nothing resembles `others`, or a value that has no words. To settle a warning, correct the
+cell or list it too, as in `is not AE, "AE/X"`.
+
+**`N/A` and `unknown` still pass `is not AE` in silence.** If a column may be untidy, list the values
+that you allow.
 
 ## What's proved, and what's tested
 
@@ -92,6 +108,8 @@ and end where the report's lines are put together.
 - A UTF-8 sites file is refused exactly if it isn't valid CSV, a column that the wishes file names
   is missing or repeated, or a row repeats the header or has the wrong length, a blank or repeated
   name, or a cell that matters and can't be judged.
+- If the file isn't refused, a warning is drawn up for each cell and each listed value that it
+  resembles. Splitting a text into words, and printing the warnings, are only tested.
 
 **Where a site stands on a wish**
 
@@ -126,11 +144,13 @@ and end where the report's lines are put together.
   whatever its byte order mark. The proofs take the libraries' word for what's valid CSV, and how
   it's split, text is trimmed and case is ignored.
 - The report's text: that each site and loss is printed, in order of name, with the right cells.
-- Reading the files, printing, warnings, error messages and exit codes.
+- That no warning is wrong or repeated, or depends on the order of the rows, and that a value that
+  no site has gets one.
+- Reading the files, printing, error messages and exit codes.
 
-Two tests compare the command with a separate, plain version, on its whole report and on which rows
-it refuses. They draw every kind of wish and requirement at random, with decimals, negative figures,
-steps and blanks, for up to 23 sites. A script runs files of up to 200,000.
+Two tests compare the command with a separate, plain version, on its whole report, its lookalikes
+and which rows it refuses. They draw every kind of wish and requirement at random, with decimals,
+negative figures, steps and blanks, for up to 23 sites. A script runs files of up to 200,000.
 
 It isn't proved that the program never panics, and the proofs are about runs that don't. Indexes and
 arithmetic that the compiler can't prove safe are checked at run time, so a slip there would stop

@@ -134,52 +134,81 @@ fn find_column(header: [Label], wanted: Label) -> Size {
   }
 }
 
-// A value that no site has may be a typo, which would quietly let the wrong sites through.
-fn Sheet.unseen_labels(self, column: Label, at: Size, labels: [Label]) -> List<Text> {
-  seen = Set.of(@rows.map(row => Label(row.cells[at]).key))
-  labels
+// A value that no site has may be a typo, and so may a cell that only resembles a value. Either
+// would quietly let the wrong sites through.
+fn Sheet.label_warnings(self, column: Label, at: Size, labels: [Label]) -> List<Text> {
+  claim every row in @rows {
+    lookalike.is_warned_of(column, row.cells.get(at) else "", labels, result)
+  }
+
+  cells = @rows.map(row => row.cells[at])
+  seen = Set.of(cells.map(cell => Label(cell).key))
+  unseen = labels
     .filter(label => not seen.has(label.key))
     .map(label => "no site has `{label.text}` as its {column.text}")
+  unseen + lookalike.warnings(column, cells, labels)
+}
+
+spec fn warns_for_requirements(
+  lines: [Requirement],
+  columns: Columns,
+  row: [Text],
+  told: [Text],
+) -> Bool {
+  every at, line in lines {
+    if line.condition is :one_of(labels) | :none_of(labels) {
+      lookalike.is_warned_of(line.column, cell_of(columns.requirements, at, row), labels, told)
+    }
+  }
+}
+
+spec fn warns_for_wishes(lines: [Wish], columns: Columns, row: [Text], told: [Text]) -> Bool {
+  every at, line in lines {
+    if line.goal is :label(tiers) {
+      labels = tiers.listed.flat_map(tier => tier)
+      lookalike.is_warned_of(line.column, cell_of(columns.wishes, at, row), labels, told)
+    }
+  }
 }
 
 // Whether `told` has every lookalike in a row, under each line that lists values.
 spec fn warns_of(plan: Brief, columns: Columns, row: [Text], told: [Text]) -> Bool {
-  (every at, requirement in plan.requirements {
-    if requirement.condition is :one_of(labels) | :none_of(labels) {
-      lookalike.is_warned_of(
-        requirement.column,
-        cell_of(columns.requirements, at, row),
-        labels,
-        told,
-      )
-    }
-  })
-    and every at, wish in plan.wishes {
-      if wish.goal is :label(tiers) {
-        labels = tiers.listed.flat_map(tier => tier)
-        lookalike.is_warned_of(wish.column, cell_of(columns.wishes, at, row), labels, told)
-      }
-    }
+  warns_for_requirements(plan.requirements, columns, row, told)
+    and warns_for_wishes(plan.wishes, columns, row, told)
 }
 
 fn Sheet.warnings(self, plan: Brief, columns: Columns) -> List<Text> {
   claim every row in @rows { warns_of(plan, columns, row.cells, result) }
 
-  var warnings = Set<Text>()
+  var warnings = List<Text>()
   for at, requirement in plan.requirements {
+    invariant every row in @rows {
+      warns_for_requirements(plan.requirements[..at], columns, row.cells, warnings)
+    }
+
     if requirement.condition is :one_of(labels) | :none_of(labels) {
-      warnings.extend(@unseen_labels(requirement.column, columns.requirements[at], labels))
+      warnings.extend(@label_warnings(requirement.column, columns.requirements[at], labels))
     }
   }
 
   for at, wish in plan.wishes {
+    invariant every row in @rows {
+      warns_for_requirements(plan.requirements, columns, row.cells, warnings)
+    }
+
+    invariant every row in @rows {
+      warns_for_wishes(plan.wishes[..at], columns, row.cells, warnings)
+    }
+
     if wish.goal is :label(tiers) {
       labels = tiers.listed.flat_map(tier => tier)
-      warnings.extend(@unseen_labels(wish.column, columns.wishes[at], labels))
+      warnings.extend(@label_warnings(wish.column, columns.wishes[at], labels))
     }
   }
 
-  warnings.keys()
+  distinct = Set.of(warnings).keys()
+  prove every warning in warnings { distinct.has(warning) }
+  distinct
 }
 
 type BadCell { message: Text }

@@ -122,7 +122,9 @@ pub proof fn a_whole_step_always_counts(aim: Aim, step: Step, a: Number, b: Numb
   claim figure_standing(aim, step, a) < figure_standing(aim, step, b)
 }
 
-fn lists(labels: [Label], wanted: Label) -> Bool { labels.any(label => label.key == wanted.key) }
+pub fn lists(labels: [Label], wanted: Label) -> Bool {
+  labels.any(label => label.key == wanted.key)
+}
 
 // The cell must not be blank.
 pub fn Goal.standing(self, cell: Str) -> Standing {

@@ -27,3 +27,40 @@ pub spec fn is_warned_of(column: Label, cell: Str, listed: [Label], told: [Text]
     if is_run_in(words(label.text), words(cell)) { told.has(warning(column, cell, label)) }
   }
 }
+
+fn has_run(found: [Text], wanted: [Text]) -> Bool {
+  claim result == is_run_in(wanted, found)
+
+  if wanted.is_empty() { return false }
+  for at in 0..found.size {
+    if found[at..].starts_with(wanted) { return true }
+  }
+
+  false
+}
+
+// Takes the cells of a column, and the values that one line lists for it. The warnings are sorted,
+// so that the order of the cells doesn't show.
+pub fn warnings(column: Label, cells: [Text], listed: [Label]) -> List<Text> {
+  claim every cell in cells { is_warned_of(column, cell, listed, result) }
+
+  wanted = listed.map(label => words(label.text))
+  var told = List<Text>()
+  distinct = Set.of(cells).keys()
+  for next, cell in distinct {
+    invariant every done in 0..next { is_warned_of(column, distinct[done], listed, told) }
+
+    if goal.lists(listed, Label(cell)) { continue }
+    found = words(cell)
+    for at, label in listed {
+      invariant every done in 0..next { is_warned_of(column, distinct[done], listed, told) }
+      invariant every done in 0..at {
+        if is_run_in(wanted[done], found) { told.has(warning(column, cell, listed[done])) }
+      }
+
+      if has_run(found, wanted[at]) { told.push(warning(column, cell, label)) }
+    }
+  }
+
+  told.sorted()
+}

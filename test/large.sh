@@ -30,6 +30,13 @@ awk 'BEGIN { print "site,x"; for (i = 0; i < 100000; i++) print i "," i % 3 }' >
 awk '/^Not eligible/ { aside = 1 } /^  [0-9]/ { print $1 + 0, aside + 0 }' out | sort -n > found
 awk 'BEGIN { for (i = 0; i < 100000; i++) print i, (i % 3 == 0) }' | cmp - found
 
+# Each lookalike gets one warning, however many there are.
+printf 'require zone is not AE\nwish x: lowest x\nprefer x\n' > wishes
+awk 'BEGIN { print "site,x,zone\nA,0,AE"; for (i = 0; i < 100000; i++) print i ",0,AE/" i % 50000 }' > sites
+"$PROGRAM" wishes sites > out 2> err
+awk 'BEGIN { for (i = 0; i < 50000; i++) print "AE/" i }' | sort > expected
+cut -d '`' -f 2 err | sort | cmp - expected
+
 # A long chain of wishes doesn't overflow the stack.
 awk 'BEGIN {
   for (i = 0; i < 5000; i++) print "wish w" i ": lowest x"
