@@ -61,9 +61,6 @@ proof fn row_gives_one_site(
     // Its cells and standings are the row's.
     prove every site in a.eligible {
       if site.name == name { site == same }
-    } by {
-      prove site.cells == same.cells
-      prove site.standings == same.standings
     }
   }
 
@@ -71,9 +68,6 @@ proof fn row_gives_one_site(
     // Its misses are the row's.
     prove every site in a.excluded {
       if site.name == name { site == same }
-    } by {
-      prove site.unmet.size == same.unmet.size
-      prove every at in 0..site.unmet.size { site.unmet[at] == same.unmet[at] }
     }
   }
 }

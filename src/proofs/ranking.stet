@@ -211,7 +211,5 @@ proof fn has_one_order(preference: Preference, one: [Site], other: [Site]) {
   require is_in_order(preference, one), is_in_order(preference, other)
   claim one == other
 
-  prove every at in 1..one.size { precedes(preference, one[at - 1], one[at]) }
-
   permutation_sorted(other, one, (a, b) => precedes(preference, a, b))
 }
