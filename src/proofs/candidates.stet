@@ -61,6 +61,12 @@ proof fn row_gives_one_site(
     // Its cells and standings are the row's.
     prove every site in a.eligible {
       if site.name == name { site == same }
+    } by {
+      // Both sites took their cells from the row.
+      prove site.cells == same.cells
+
+      // Equal cells give equal standings.
+      prove site.standings == same.standings
     }
   }
 
@@ -68,6 +74,12 @@ proof fn row_gives_one_site(
     // Its misses are the row's.
     prove every site in a.excluded {
       if site.name == name { site == same }
+    } by {
+      // Both miss the same number of requirements.
+      prove site.unmet.size == same.unmet.size
+
+      // And both list them in the brief's order.
+      prove every at in 0..site.unmet.size { site.unmet[at] == same.unmet[at] }
     }
   }
 }
