@@ -1,5 +1,13 @@
 # Notes
 
+## Open questions
+
+- Should `--site` say when a cell would turn the site's row into a second header? It takes a row
+  whose other cells are all names of columns, as with a site called `Site` in `site,zoning`. Rule 8
+  outranks rule 10 there, so the rerun is refused. A listed value that would do this isn't offered.
+  But `any unlisted value` doesn't mention the exception, and nor does a range that holds a column's
+  name, such as `2024` (`2024.0` does work).
+
 ## Rules that must always hold
 
 1. No site in the top layer is beaten by another eligible site. Each later layer is exactly the
@@ -12,6 +20,9 @@
 7. A figure is never guessed, and never rounded unless a wish asks for that.
 8. A repeated header never appears in a report.
 9. A cell that resembles a listed value gets a warning, and the ranking is what it would be without.
+10. With a value that `--site` offers in that cell, a rerun has the site in Layer 1. With any other
+    value, a blank aside, it doesn't. That goes for every column that's worked out.
+11. Each loss, trade and tie that `--site` shows is real, and so is each "better" and "worse".
 
 ## Other rules
 
@@ -49,4 +60,11 @@
   Unicode's line breaks ends a comment, and none may be inside quotes. An error's line counts only
   LF and CR LF.
 - Parentheses nest fewer than 1,000 deep.
+- If no site has the name that `--site` gives, the warnings are still printed, before the error.
+- Under `--site`, a wish that the `prefer` line uses twice is named where it first counted, as it is
+  in the report.
+- If the wishes file spells a value in several ways, `--site` offers the first, going by `require`
+  line and then by wish. It has no quotes around it.
+- A range holds only the numbers that a cell may have. So an end at or past the largest of them is
+  left out, ranges with no such number between them are one, and a range with just one is `exactly`.
 - Ten thousand sites is the size that has to be quick. More are accepted, but may take minutes.
