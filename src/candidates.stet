@@ -14,8 +14,16 @@ part proofs/candidates
 pub data Unmet { requirement: Text, cell: Text }
 pub data Excluded { name: Text, unmet: List<Unmet> }
 
-// `excluded` is in order of name.
-pub data Candidates { eligible: List<Site>, excluded: List<Excluded>, warnings: List<Text> }
+// One site's whole row, with what it takes to judge that again.
+pub data Entry { header: List<Label>, columns: Columns, cells: List<Text> }
+
+// `excluded` is in order of name. `chosen` is the site that was asked for by name, if there is one.
+pub data Candidates {
+  eligible: List<Site>,
+  excluded: List<Excluded>,
+  warnings: List<Text>,
+  chosen: Entry? = none,
+}
 
 pub data Problem { line: Int, message: Text }
 
@@ -254,7 +262,7 @@ pub proof fn blanks_come_last(wish: Wish, cell: Str) {
 }
 
 // Where the brief's name, requirements and wishes are in a row.
-type Columns { name: Size, requirements: List<Size>, wishes: List<Size> }
+pub data Columns { name: Size, requirements: List<Size>, wishes: List<Size> }
 
 spec fn has_columns(header: [Label], plan: Brief) -> Bool {
   not header.is_empty()
@@ -500,7 +508,22 @@ fn invalid_csv(text: Str, plan: Brief, mistake: csv.ParseError) -> BadSites {
   one_problem(mistake.line, "{mistake.kind.message()}")
 }
 
-pub fn read(text: Str, plan: Brief) -> Candidates {
+fn Sheet.entry(self, columns: Columns, name: Label) -> Entry? {
+  row = try @rows.first_where(row => Label(row.cells[columns.name]).key == name.key)
+  Entry { header: @header, columns, cells: row.cells }
+}
+
+pub fn Entry.name(self) -> Str { @cells[@columns.name] }
+
+// The cell that a wish reads, given the wish's position.
+pub fn Entry.wish_cell(self, wish: Size) -> Str { @cells[@columns.wishes[wish]] }
+
+// This is none if the wish can't judge the site's cell.
+pub fn Entry.standing(self, plan: Brief, wish: Size) -> Standing? {
+  standing_on(plan.wishes[wish], @wish_cell(wish)) catch BadCell(_) { return none }
+}
+
+pub fn read(text: Str, plan: Brief, chosen_name: Text? = none) -> Candidates {
   // Valid CSV is refused only for a missing or repeated column, or an unsound row.
   claim succeeds
     == (read_sheet(text) returns sheet
@@ -539,6 +562,7 @@ pub fn read(text: Str, plan: Brief) -> Candidates {
 
   var found = screen(plan, columns, sheet)
   found.warnings = sheet.warnings(plan, columns)
+  if chosen_name is some(name) { found.chosen = sheet.entry(columns, Label(name)) }
   found
 }
 

@@ -18,12 +18,13 @@ import ./report
 data Options {
   wishes: cli.File,       // the preferences, as above
   sites: cli.FileOrDash,  // a CSV file with a row for each site, or - for standard input
+  site: Text?,            // show what it would take for this site to be unbeaten
 }
 
-Options is cli.Cli { wishes as "WISHES", sites as "SITES" }
+Options is cli.Cli { wishes as "WISHES", sites as "SITES", site as "--site NAME" }
 
 // What a run tells the user before it exits without an answer.
-type Failure = unreadable(Text) | mistakes(List<Text>)
+type Failure = unreadable(Text) | no_such_site(Text) | mistakes(List<Text>)
 
 fn tell(message: Str) { Log.line("unbeaten: {system.unquoted_line(message)}") }
 
@@ -39,10 +40,10 @@ fn read_brief(file: cli.File) -> Brief {
   }
 }
 
-fn read_candidates(file: cli.FileOrDash, plan: Brief) -> Candidates {
+fn read_candidates(file: cli.FileOrDash, plan: Brief, site: Text?) -> Candidates {
   name = file.file()?.text() else "standard input"
   text = read_text(file.path(), name)
-  found = candidates.read(text, plan) catch e {
+  found = candidates.read(text, plan, site) catch e {
     fail Failure.mistakes(e.problems.map(problem => "{name}:{problem.line}: {problem.message}"))
   }
 
@@ -53,14 +54,19 @@ fn read_candidates(file: cli.FileOrDash, plan: Brief) -> Candidates {
 fn answer(options: Options) -> Text {
   // The report is about all the sites that were read, and no others.
   claim before report.layers(plan, ranked, excluded) {
-    any candidates.read(_, used) returned found {
+    any candidates.read(_, used, _) returned found {
       used == plan and is_permutation(ranked.sites, found.eligible) and excluded == found.excluded
     }
   }
 
   plan = read_brief(options.wishes)
-  found = read_candidates(options.sites, plan)
-  report.layers(plan, ranking.rank(plan.preference, take found.eligible), found.excluded)
+  found = read_candidates(options.sites, plan, options.site)
+  if options.site is some(name) and found.chosen is none { fail Failure.no_such_site(name) }
+  ranked = ranking.rank(plan.preference, take found.eligible)
+  match found.chosen {
+    some(entry) => report.one_site(plan, ranked, found.excluded, entry)
+    none => report.layers(plan, ranked, found.excluded)
+  }
 }
 
 fn main() -> u8 {
@@ -73,6 +79,10 @@ fn main() -> u8 {
       }
       :unreadable(message) => {
         tell(message)
+        return 2
+      }
+      :no_such_site(name) => {
+        tell("no site is named `{name}`")
         return 2
       }
     }

@@ -281,3 +281,56 @@ test "a file that's refused gets no warnings" with scenarios {
     }
   })
 }
+
+fn run_for(site: Str, wishes: Str, sites: Str) -> CommandResult {
+  write_file("wishes", wishes)
+  run_command("wishes - --site '{site}'", input: sites)
+}
+
+test "--site matches a name whatever its case, and shows the report's line for it" with scenarios {
+  with_tool(() => {
+    expect run_command("wishes sites --site ' kiln LANE'").stdout.starts_with(
+      "Preference: zoning then (highway and size) then price\n\nLayer 4\n"
+        + "  Kiln Lane: zoning M1, highway 0.5, size 38, price blank\n"
+    )
+  })
+}
+
+test "an unknown site exits with 2, after any mistakes and warnings" with scenarios {
+  with_tool(() => {
+    expect run_command("wishes sites --site 'Mill Rd'")
+      == CommandResult { exit_code: 2, stderr: "unbeaten: no site is named `Mill Rd`\n" }
+    expect run_command("wishes sites --site ''")
+      == CommandResult { exit_code: 2, stderr: "unbeaten: no site is named ``\n" }
+    expect run_for("B", dry_and_cheap, "site,flood_zone,price\n,X,2\n") == CommandResult {
+      exit_code: 1,
+      stderr: "unbeaten: standard input:2: this site has no name\n",
+    }
+
+    expect run_for("B", dry_and_cheap, "site,flood_zone,price\nA,X,2\n") == CommandResult {
+      exit_code: 2,
+      stderr: "unbeaten: warning: no site has `AE` as its flood_zone\n"
+        + "unbeaten: no site is named `B`\n",
+    }
+  })
+}
+
+test "the wishes that can't judge an ineligible site are listed as they're declared"
+    with scenarios {
+  wishes = """
+    require flood is not AE
+    wish size: highest acres
+    wish rail: lowest rail blanks last
+    wish zone: zone is M2 over M1
+    wish price: lowest price
+    prefer price and zone and rail and size
+    """
+  with_tool(() => {
+    result = run_for("A", wishes, "site,price,zone,rail,acres,flood\nA,,R1,,TBD,AE\n")
+    expect result.stdout.lines()[2..5] == [
+      "Not eligible",
+      "  A misses flood is not AE (has AE)",
+      "    can't be judged on size (has TBD), zone (has R1), price (has blank)",
+    ]
+  })
+}

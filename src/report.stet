@@ -1,7 +1,7 @@
 // Writes the layers, and the reason for each loss, for a person to read.
 import printf
 import ./brief { Brief }
-import ./candidates { Excluded }
+import ./candidates { Entry, Excluded }
 import ./preference { beats }
 import ./ranking { Ranking, Site }
 import ./reasons
@@ -56,25 +56,64 @@ fn shortcomings(site: Excluded) -> Text {
   site.unmet.map(unmet => "{unmet.requirement} (has {shown(unmet.cell)})").join("; ")
 }
 
+fn preference_line(plan: Brief) -> Text { "Preference: {plan.describe()}" }
+
+fn layer_heading(index: Size) -> Text {
+  if index == 0 { "Layer 1 (unbeaten)" } else { "Layer {index + 1}" }
+}
+
+const excluded_heading = "Not eligible"
+
+fn site_line(plan: Brief, site: Site) -> Text { "  {site.name}: {figures(plan, site)}" }
+
+fn excluded_line(site: Excluded) -> Text { "  {site.name} misses {shortcomings(site)}" }
+
 pub fn layers(plan: Brief, ranked: Ranking, excluded: [Excluded]) -> Text {
   proved require ranked.preference == plan.preference
   proved require every site in ranked.sites { site.standings.size == plan.wishes.size }
 
-  var lines: List<Text> = ["Preference: {plan.describe()}"]
+  var lines: List<Text> = [preference_line(plan)]
   if ranked.sites.is_empty() { lines += ["", "No site is eligible."] }
   for index, layer in ranked.layers() {
-    lines += ["", if index == 0 { "Layer 1 (unbeaten)" } else { "Layer {index + 1}" }]
+    lines += ["", layer_heading(index)]
     for at in layer {
       site = ranked.sites[at]
-      lines.push("  {site.name}: {figures(plan, site)}")
+      lines.push(site_line(plan, site))
       if ranked.places[at].beaten_by is some(winner) {
         for line in loss(plan, site, ranked.sites[winner]) { lines.push("    {line}") }
       }
     }
   }
 
-  if not excluded.is_empty() { lines += ["", "Not eligible"] }
-  for site in excluded { lines.push("  {site.name} misses {shortcomings(site)}") }
+  if not excluded.is_empty() { lines += ["", excluded_heading] }
+  for site in excluded { lines.push(excluded_line(site)) }
+  as_text(lines)
+}
+
+fn unjudged_wishes(plan: Brief, entry: Entry) -> List<Text> {
+  var wishes = List<Text>()
+  for at, wish in plan.wishes {
+    if entry.standing(plan, at) is none {
+      wishes.push("{wish.name} (has {shown(entry.wish_cell(at))})")
+    }
+  }
+
+  wishes
+}
+
+// What `--site` prints in place of the layers.
+pub fn one_site(plan: Brief, ranked: Ranking, excluded: [Excluded], entry: Entry) -> Text {
+  var lines: List<Text> = [preference_line(plan), ""]
+  if ranked.sites.find_where(site => site.name == entry.name()) is some(at) {
+    lines += [layer_heading(ranked.places[at].layer), site_line(plan, ranked.sites[at])]
+  } else {
+    site = excluded.first_where(site => site.name == entry.name())
+      else panic("a site that isn't ranked is ineligible")
+    lines += [excluded_heading, excluded_line(site)]
+    unjudged = unjudged_wishes(plan, entry)
+    if not unjudged.is_empty() { lines.push("    can't be judged on {unjudged.join(", ")}") }
+  }
+
   as_text(lines)
 }
 
