@@ -334,3 +334,18 @@ test "the wishes that can't judge an ineligible site are listed as they're decla
     ]
   })
 }
+
+test "one site's rivals match a plain model, in any order of rows" (seed: u32) with scenarios {
+  var sampler = Sampler(seed)
+  rules = sampler.rules()
+  var lots = sampler.lots().filter(lot => not model.is_refused(rules, lot))
+  with_tool(() => {
+    wishes = sampler.wishes_file(rules)
+    for lot in copy lots.first_items(3) {
+      sampler.shuffle(edit lots)
+      result = run_for(lot.name, wishes, sampler.sites_file(lots))
+      expect result.exit_code == 0
+      expect result.stdout == model.one_site(rules, lots, lot)
+    }
+  })
+}

@@ -197,6 +197,62 @@ pub fn report(rules: Rules, lots: [Lot]) -> Text {
   text
 }
 
+fn counted(tree: Tree, a: Lot, b: Lot) -> List<Wish> {
+  match tree {
+    :one(wish) => if first_difference(tree, a, b) is none { [] } else { [wish] }
+    :equals(parts) => Set.of(parts.flat_map(part => counted(part, a, b))).keys()
+    :priorities(parts) => {
+      part = parts.first_where(part => first_difference(part, a, b) is not none) else return []
+      counted(part, a, b)
+    }
+  }
+}
+
+fn rivalry(tree: Tree, lot: Lot, rival: Lot) -> Text {
+  if first_difference(tree, lot, rival) is none { return "ties with {rival.name}" }
+  lost = wins_by(tree, rival, lot)
+  if not lost.is_empty() {
+    return "loses to {rival.name} on {contrast(lost, lot, rival)}"
+  }
+
+  wishes = counted(tree, lot, rival)
+  better = contrast(wishes.filter(wish => is_better(wish, lot, rival)), lot, rival)
+  worse = contrast(wishes.filter(wish => is_better(wish, rival, lot)), lot, rival)
+  "trades with {rival.name}: better on {better}; worse on {worse}"
+}
+
+fn is_unbeaten(rules: Rules, lot: Lot, others: [Lot]) -> Bool {
+  missed(rules, lot).is_empty()
+    and not is_refused(rules, lot)
+    and others.all(
+      other => not missed(rules, other).is_empty() or wins_by(rules.tree, other, lot).is_empty()
+    )
+}
+
+// What `--site` prints above the offers. The heading and the site's line are taken from the report.
+pub fn one_site(rules: Rules, lots: [Lot], lot: Lot) -> Text {
+  whole = report(rules, lots)
+  lines = whole.lines()
+  at = lines.find_where(
+    line => line.starts_with("  {lot.name}:") or line.starts_with("  {lot.name} misses")
+  ) else panic("the report has every site")
+  above = lines[..at].last_where(line => not line.starts_with(" ")) else panic("it has a heading")
+  var text = "{lines[0]}\n\n{above}\n{lines[at]}\n"
+  if missed(rules, lot).is_empty() {
+    for rival in lots.sorted_by(each => each.name[..]) {
+      if rival != lot and is_unbeaten(rules, rival, lots) {
+        text += "    {rivalry(rules.tree, lot, rival)}\n"
+      }
+    }
+  }
+
+  unjudged = rules.wishes
+    .filter(wish => not can_judge(wish, lot.cells[wish.column].value))
+    .map(wish => "{wish.name} (has {cell(wish.column, lot)})")
+  if not unjudged.is_empty() { text += "    can't be judged on {unjudged.join(", ")}\n" }
+  text
+}
+
 fn can_judge(wish: Wish, value: Value) -> Bool {
   match value {
     :blank => wish.blanks_last

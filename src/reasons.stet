@@ -1,4 +1,4 @@
-// Which wishes decided that one site beats another, and which ones they outranked.
+// Which wishes decided how one site fares against another, and which ones they outranked.
 import ./preference { Preference, Standing, beats, mentions, standing, ties }
 import ./preference as order
 
@@ -40,6 +40,23 @@ pub fn deciding_wishes(
     :ranked(first, second) => {
       wishes = deciding_wishes(first, winner, loser)
       if wishes.is_empty() { deciding_wishes(second, winner, loser) } else { wishes }
+    }
+  }
+}
+
+// Returns the wishes that tell two sites apart, whether or not either wins, in the order that
+// they're written. Among priorities, only the first that isn't a tie counts.
+pub fn counted_wishes(preference: Preference, a: [Standing], b: [Standing]) -> List<Size> {
+  match preference {
+    :wish(wish) => if a[wish] == b[wish] { [] } else { [wish] }
+    :equal(first, second) => {
+      var wishes = counted_wishes(first, a, b)
+      for wish in counted_wishes(second, a, b) { wishes.push_unique(wish) }
+      wishes
+    }
+    :ranked(first, second) => {
+      wishes = counted_wishes(first, a, b)
+      if wishes.is_empty() { counted_wishes(second, a, b) } else { wishes }
     }
   }
 }

@@ -26,3 +26,16 @@ test "a loser's advantages are listed, but not its ties" {
   expect outranked_wishes(proof_only(nested()), [0, 5, 5, 5], [1, 4, 5, 4]) == [1, 3]
   expect outranked_wishes(proof_only(nested()), [0, 5, 5, 5], [1, 5, 6, 5]) == []
 }
+
+test "in a tradeoff, the wishes on both sides count, but not those ranked below them" {
+  expect counted_wishes(nested(), [1, 0, 2, 0], [1, 1, 1, 1]) == [1, 2]
+  expect counted_wishes(nested(), [1, 0, 1, 2], [1, 1, 1, 1]) == [1, 3]
+  expect counted_wishes(nested(), [1, 1, 1, 1], [1, 1, 1, 1]) == []
+}
+
+test "a wish that's used twice counts once, where it first told the sites apart" {
+  twice =
+    Preference.equal(:ranked(:wish(0), :wish(1)), :equal(:wish(2), :ranked(:wish(1), :wish(0))))
+  expect counted_wishes(twice, [0, 2, 0], [1, 1, 1]) == [0, 2, 1]
+  expect counted_wishes(twice, [1, 2, 0], [1, 1, 1]) == [1, 2]
+}

@@ -90,6 +90,20 @@ pub fn layers(plan: Brief, ranked: Ranking, excluded: [Excluded]) -> Text {
   as_text(lines)
 }
 
+// Says how a site fares against one that's unbeaten.
+fn rivalry(plan: Brief, site: Site, rival: Site) -> Text {
+  counted = reasons.counted_wishes(plan.preference, site.standings, rival.standings)
+  better = counted.filter(wish => site.standings[wish] < rival.standings[wish])
+  worse = counted.filter(wish => site.standings[wish] > rival.standings[wish])
+  match plan.preference.compare(site.standings, rival.standings) {
+    :tie => "ties with {rival.name}"
+    :loses => "loses to {rival.name} on {contrast(plan, worse, site, rival)}"
+    :tradeoff => "trades with {rival.name}: better on {contrast(plan, better, site, rival)}; "
+      + "worse on {contrast(plan, worse, site, rival)}"
+    :wins => panic("nothing beats a site in the top layer")
+  }
+}
+
 fn unjudged_wishes(plan: Brief, entry: Entry) -> List<Text> {
   var wishes = List<Text>()
   for at, wish in plan.wishes {
@@ -106,6 +120,11 @@ pub fn one_site(plan: Brief, ranked: Ranking, excluded: [Excluded], entry: Entry
   var lines: List<Text> = [preference_line(plan), ""]
   if ranked.sites.find_where(site => site.name == entry.name()) is some(at) {
     lines += [layer_heading(ranked.places[at].layer), site_line(plan, ranked.sites[at])]
+    for rival in ranked.layers()[0] {
+      if rival != at {
+        lines.push("    {rivalry(plan, ranked.sites[at], ranked.sites[rival])}")
+      }
+    }
   } else {
     site = excluded.first_where(site => site.name == entry.name())
       else panic("a site that isn't ranked is ineligible")
