@@ -6,7 +6,7 @@ import ./brief { Brief, Requirement, Wish }
 import ./goal { Label }
 import ./lookalike
 import ./number
-import ./preference { Standing }
+import ./preference { Profile, Standing }
 import ./ranking { Site }
 
 part proofs/candidates
@@ -521,6 +521,22 @@ pub fn Entry.wish_cell(self, wish: Size) -> Str { @cells[@columns.wishes[wish]] 
 // This is none if the wish can't judge the site's cell.
 pub fn Entry.standing(self, plan: Brief, wish: Size) -> Standing? {
   standing_on(plan.wishes[wish], @wish_cell(wish)) catch BadCell(_) { return none }
+}
+
+pub fn Entry.with_cell(self, column: Size, cell: Str) -> Entry {
+  var changed = self
+  changed.cells[column] = cell
+  changed
+}
+
+// This is none if the site is ineligible, or has a cell that would get the file refused.
+pub fn Entry.profile(self, plan: Brief) -> Profile? {
+  verdict = judge(plan, @columns, @cells) catch BadCell(_) { return none }
+  if verdict is :eligible(site) { site.standings } else { none }
+}
+
+pub fn Entry.repeats_header(self) -> Bool {
+  has_same_keys(@cells, @header.map(name => unmarked_key(name.text)))
 }
 
 pub fn read(text: Str, plan: Brief, chosen_name: Text? = none) -> Candidates {

@@ -345,7 +345,65 @@ test "one site's rivals match a plain model, in any order of rows" (seed: u32) w
       sampler.shuffle(edit lots)
       result = run_for(lot.name, wishes, sampler.sites_file(lots))
       expect result.exit_code == 0
-      expect result.stdout == model.one_site(rules, lots, lot)
+      expect result.stdout.starts_with(model.one_site(rules, lots, lot) + "\nUnbeaten if")
     }
+  })
+}
+
+// The lines below "Unbeaten if just one cell is set to", without their indent.
+fn offers_for(site: Str, wishes: Str, sites: Str) -> List<Text> {
+  result = run_for(site, wishes, sites)
+  (_, some(rest)) = result.stdout.cut_text("\nUnbeaten if just one cell is set to\n")
+    else panic("no offers were printed: {result.stderr}")
+  rest.lines().map(line => Text(line.trim_start()))
+}
+
+test "values are offered once each, as first spelled, in byte order" with scenarios {
+  wishes = """
+    wish zone: zone is b1, MX, "heavy use", m2, others over R1
+    require zone is not C3
+    require zone is not R1, mx
+    require ZONE is not R2
+    wish tidy: zone is M2, B1, "Heavy Use" over others
+    prefer zone then tidy
+    """
+  with_tool(() => {
+    expect offers_for("A", wishes, "site,owner, Zone \nA,Town,R1\nB,Bank,X\n")
+      == ["Zone: b1, or heavy use, or m2, or any unlisted value"]
+  })
+}
+
+test "a value that would get the file refused isn't offered" with scenarios {
+  with_tool(() => {
+    // The wish has no place for C3, or for an unlisted value.
+    wishes = "require zone is not R1 require zone is M1, M2, C3 wish z: zone is M2 over M1 prefer z"
+    expect offers_for("A", wishes, "site,zone\nA,R1\n") == ["zone: M1, or M2"]
+
+    // Once A is eligible, its blank soil is a mistake.
+    expect offers_for(
+      "A",
+      "require zone is not R1 wish s: soil is loam prefer s",
+      "site,zone,soil\nA,R1,\n",
+    ) == ["zone: nothing will do", "soil: nothing will do"]
+
+    // The row would repeat the header.
+    expect offers_for("Site", "wish z: zone is Zone, M2 over M1 prefer z", "site,zone\nSite,M1\n")
+      == ["zone: M1, or M2"]
+  })
+}
+
+test "a site that's beaten now still limits the winner's room" with scenarios {
+  with_tool(() => {
+    wishes = "wish z: zone is M2 over M1 over R1, \"?\" over others prefer z"
+    expect offers_for("A", wishes, "site,zone\nA,M2\nB,M1\n") == ["zone: M1, or M2"]
+    expect offers_for("A", wishes, "site,zone\nA,M2\nB,R1\n") == ["zone: ?, or M1, or M2, or R1"]
+  })
+}
+
+test "the column that names the sites isn't worked out" with scenarios {
+  with_tool(() => {
+    wishes = "identify sites by id wish old: lowest id wish z: zone is M2 prefer old and z"
+    expect offers_for("7", wishes, "zone,id\nM1,7\nM2,3\n")
+      == ["zone: nothing will do", "id: not worked out"]
   })
 }

@@ -2,6 +2,7 @@
 import printf
 import ./brief { Brief }
 import ./candidates { Entry, Excluded }
+import ./offers { Offer }
 import ./preference { beats }
 import ./ranking { Ranking, Site }
 import ./reasons
@@ -115,6 +116,19 @@ fn unjudged_wishes(plan: Brief, entry: Entry) -> List<Text> {
   wishes
 }
 
+fn alternatives(choices: [Text]) -> Text {
+  if choices.is_empty() { "nothing will do" } else { choices.join(", or ") }
+}
+
+fn offered(offer: Offer) -> Text {
+  match offer {
+    :not_worked_out => "not worked out"
+    :values(values) => alternatives(
+      if values.any_unlisted { values.listed + ["any unlisted value"] } else { values.listed }
+    )
+  }
+}
+
 // What `--site` prints in place of the layers.
 pub fn one_site(plan: Brief, ranked: Ranking, excluded: [Excluded], entry: Entry) -> Text {
   var lines: List<Text> = [preference_line(plan), ""]
@@ -131,6 +145,14 @@ pub fn one_site(plan: Brief, ranked: Ranking, excluded: [Excluded], entry: Entry
     lines += [excluded_heading, excluded_line(site)]
     unjudged = unjudged_wishes(plan, entry)
     if not unjudged.is_empty() { lines.push("    can't be judged on {unjudged.join(", ")}") }
+  }
+
+  lines += ["", "Unbeaten if just one cell is set to"]
+  rivals = ranked.sites.filter(site => site.name != entry.name())
+  for column, name in entry.header {
+    if offers.for_column(plan, entry, rivals, column) is some(offer) {
+      lines.push("  {name.text}: {offered(offer)}")
+    }
   }
 
   as_text(lines)
