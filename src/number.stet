@@ -96,3 +96,11 @@ pub fn parse(text: Str) -> Number {
     scale(digits, i128(places - decimals.size) + if is_fraction { -exponent } else { exponent })
   if is_negative { -units } else { units }
 }
+
+// Writes a number exactly, as a plain decimal with no needless zeros.
+pub fn plain_text(value: Number) -> Text {
+  digits = "{value.abs()}".pad_start(places + 1, '0')
+  point = digits.size - places
+  sign = if value < 0 { "-" } else { "" }
+  "{sign}{digits[..point]}.{digits[point..]}".without_trailing_zeros()
+}

@@ -50,3 +50,14 @@ test "a number is refused only if one of its digits is out of range" {
 test "no text panics" (text: Text) {
   _ = parse(text) catch _ {}
 }
+
+test "a number is written with no exponent or needless zeros" {
+  expect ["0.80", "-2.0", "2e6", "-0", "+.5", "-1e-20", "100.001"].map(
+    text => plain_text(parse(text))
+  ) == ["0.8", "-2", "2000000", "0", "0.5", "-0.00000000000000000001", "100.001"]
+  expect plain_text(-largest) == "-99999999999999999.99999999999999999999"
+}
+
+test "a number that's written reads back the same" (value: Number) {
+  expect parse(plain_text(value)) == value
+}
