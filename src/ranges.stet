@@ -1,0 +1,44 @@
+// Ranges of figures. Figures are whole counts of a unit, so every range includes both of its ends.
+import ./goal { Span }
+import ./number { Number, largest, plain_text }
+
+// Returns the figures that are in none of the spans, lowest first, with those that touch made one.
+pub fn gaps(spans: [Span]) -> List<Span> {
+  var found = List<Span>(), next: i128 = -largest
+  for span in spans.sorted_by(span => span.low) {
+    if next < span.low { found.push(Span { low: next, high: span.low - 1 }) }
+    next = max(next, span.high + 1)
+  }
+
+  if next <= largest { found.push(Span { low: next, high: largest }) }
+  found
+}
+
+// Splits all figures into each mark by itself and the stretches between them, in no special order.
+// A mark that no cell could hold splits nothing.
+pub fn pieces(marks: [i128]) -> List<Span> {
+  points = marks.filter_map(mark => Number.of(mark)).map(mark => Span { low: mark, high: mark })
+  points + gaps(points)
+}
+
+// Each end has to be a mark or next to one. It's put in terms of that mark, so that a range that
+// begins one unit past 32 reads "above 32".
+pub fn describe(span: Span, marks: Set<i128>) -> Text {
+  Span { low, high } = span
+  if low == high { return "exactly {plain_text(low)}" }
+
+  var ends = List<Text>()
+  if low > -largest {
+    ends.push(
+      if marks.has(low) { "at least {plain_text(low)}" } else { "above {plain_text(low - 1)}" }
+    )
+  }
+
+  if high < largest {
+    ends.push(
+      if marks.has(high) { "at most {plain_text(high)}" } else { "below {plain_text(high + 1)}" }
+    )
+  }
+
+  if ends.is_empty() { "any figure" } else { ends.join(" and ") }
+}
