@@ -523,6 +523,12 @@ pub fn Entry.standing(self, plan: Brief, wish: Size) -> Standing? {
   standing_on(plan.wishes[wish], @wish_cell(wish)) catch BadCell(_) { return none }
 }
 
+// Takes the requirement's position.
+pub fn Entry.meets(self, plan: Brief, requirement: Size) -> Bool {
+  cell = @cells[@columns.requirements[requirement]]
+  meets(plan.requirements[requirement], cell) catch BadCell(_) { false }
+}
+
 pub fn Entry.with_cell(self, column: Size, cell: Str) -> Entry {
   var changed = self
   changed.cells[column] = cell

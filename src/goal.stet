@@ -88,7 +88,7 @@ spec fn is_in_step(amount: Int, step: Int, count: Int) -> Bool {
   count * step <= amount < (count + 1) * step
 }
 
-fn figure_standing(aim: Aim, step: Step, value: Number) -> Standing {
+pub fn figure_standing(aim: Aim, step: Step, value: Number) -> Standing {
   claim result < blank_standing
   claim is_in_step(measure(aim, value), step, if aim is :highest { -result } else { result })
 
@@ -97,6 +97,18 @@ fn figure_standing(aim: Aim, step: Step, value: Number) -> Standing {
     :highest => -value.floor_div(step)
     :near(span) => max(max(span.low - value, value - span.high), 0).floor_div(step)
   }
+}
+
+// The figures at which a site draws level with a standing, or stops being level with it. Between
+// two of these, it's always ahead, always level or always behind.
+pub fn turning_points(aim: Aim, step: Step, standing: Standing) -> List<i128> {
+  if standing == blank_standing { return [] }
+  start = step * if aim is :highest { -standing } else { standing }
+
+  // Without steps, a tie is at a single figure.
+  end = if step == exact { start } else { start + step }
+  :near(span) = aim else return [start, end]
+  [span.low - end, span.low - start, span.high + start, span.high + end]
 }
 
 // Without steps, a site is ahead exactly when its figure is better. Steps can turn that into a tie,
@@ -182,15 +194,31 @@ pub spec fn can_check(cell: Str, condition: Condition) -> Bool {
   cell.is_empty() or condition is :one_of(_) | :none_of(_) or number.parse(cell) succeeds
 }
 
+// The figures that a condition is stated in.
+pub fn Condition.limits(self) -> List<i128> {
+  match self {
+    :within(span) => [span.low, span.high]
+    :above(limit) | :below(limit) => [limit]
+    :one_of(_) | :none_of(_) => []
+  }
+}
+
+pub fn Condition.allows(self, figure: Number) -> Bool {
+  match self {
+    :within(span) => span.low <= figure <= span.high
+    :above(limit) => figure > limit
+    :below(limit) => figure < limit
+    :one_of(_) | :none_of(_) => panic("this condition is about values")
+  }
+}
+
 pub fn Condition.is_met_by(self, cell: Str) -> Bool {
   claim succeeds == can_check(cell, self)
   claim if succeeds { result == satisfies(cell, self) }
 
   if cell.is_empty() { return false }
   match self {
-    :within(span) => span.low <= number.parse(cell) <= span.high
-    :above(limit) => number.parse(cell) > limit
-    :below(limit) => number.parse(cell) < limit
+    :within(_) | :above(_) | :below(_) => @allows(number.parse(cell))
     :one_of(labels) => lists(labels, Label(cell))
     :none_of(labels) => not lists(labels, Label(cell))
   }

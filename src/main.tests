@@ -407,3 +407,199 @@ test "the column that names the sites isn't worked out" with scenarios {
       == ["zone: nothing will do", "id: not worked out"]
   })
 }
+
+test "a loser is shown its rivals, and what would do" with scenarios {
+  expected = """
+    Preference: zoning then (highway and size) then price
+
+    Layer 3
+      Mill Road: zoning M2, highway 2.1, size 55, price 1400000
+        loses to Depot Flats on highway (2.1 vs 0.8), size (55 vs 48)
+        trades with Quarry East: better on highway (2.1 vs 3.5); worse on size (55 vs 40)
+
+    Unbeaten if just one cell is set to
+      zoning: nothing will do
+      highway_miles: below 0.8
+      acres: above 32 and below 48
+      price: nothing will do
+      flood_zone: nothing will do
+
+    """
+  with_tool(() => {
+    expect run_command("wishes sites --site 'Mill Road'") == CommandResult { stdout: expected }
+  })
+}
+
+test "an unbeaten site is shown the room that's left" with scenarios {
+  expected = """
+    Preference: zoning then (highway and size) then price
+
+    Layer 1 (unbeaten)
+      Depot Flats: zoning M2, highway 0.8, size 48, price 2100000
+        trades with Quarry East: better on highway (0.8 vs 3.5); worse on size (48 vs 40)
+
+    Unbeaten if just one cell is set to
+      zoning: M2
+      highway_miles: at most 0.8
+      acres: at least 32 and at most 48
+      price: at most 2350000
+      flood_zone: any unlisted value
+
+    """
+  with_tool(() => {
+    expect run_command("wishes sites --site ' depot FLATS'") == CommandResult { stdout: expected }
+  })
+}
+
+test "only the cell that it misses on can help an ineligible site" with scenarios {
+  expected = """
+    Preference: zoning then (highway and size) then price
+
+    Not eligible
+      River Bend misses flood_zone is not AE (has AE)
+
+    Unbeaten if just one cell is set to
+      zoning: nothing will do
+      highway_miles: nothing will do
+      acres: nothing will do
+      price: nothing will do
+      flood_zone: any unlisted value
+
+    """
+  with_tool(() => {
+    expect run_command("wishes sites --site 'River Bend'") == CommandResult { stdout: expected }
+  })
+}
+
+test "what would do takes in steps and requirements" with scenarios {
+  wishes = """
+    require acres above 32.5
+    wish size: acres around 40 in steps of 5
+    wish power: highest mw in steps of 2.5
+    wish zoning: zoning is MX, M2 over M1
+    prefer size and power then zoning
+    """
+  sites = """
+    site,mw,owner,acres,zoning
+    Cedar,11,Town,47,M2
+    Ash,12.4,Trust,34,MX
+    Birch,10,Bank,33,M1
+    Dell,5,Farm,41,M1
+    """
+  expected = """
+    Preference: (size and power) then zoning
+
+    Layer 1 (unbeaten)
+      Cedar: size 47, power 11, zoning M2
+        ties with Ash
+        trades with Dell: better on power (11 vs 5); worse on size (47 vs 41)
+
+    Unbeaten if just one cell is set to
+      mw: at least 10
+      acres: above 32.5 and below 50
+      zoning: M2, or MX
+
+    """
+  with_tool(() => {
+    expect run_for("Cedar", wishes, sites) == CommandResult { stdout: expected }
+  })
+}
+
+test "two wishes on one column can give several ranges" with scenarios {
+  wishes = """
+    wish fit: acres around 40
+    wish room: highest acres
+    wish rail: lowest rail_miles
+    wish price: lowest price blanks last
+    prefer fit and room and (rail then price)
+    """
+  sites = """
+    site,acres,rail_miles,price
+    Elm,30,2,900000
+    Fir,40,1.50,
+    Gum,55,2,8e5
+    Haw,70,3,500000
+    """
+  expected = """
+    Preference: fit and room and (rail then price)
+
+    Layer 2
+      Elm: fit 30, room 30, rail 2, price 900000
+        loses to Fir on fit (30 vs 40), room (30 vs 40), rail (2 vs 1.50)
+        trades with Gum: better on fit (30 vs 55); worse on room (30 vs 55), price (900000 vs 8e5)
+        trades with Haw: better on fit (30 vs 70), rail (2 vs 3); worse on room (30 vs 70)
+
+    Unbeaten if just one cell is set to
+      acres: above 40 and below 55, or above 55
+      rail_miles: at most 1.5
+      price: nothing will do
+
+    """
+  with_tool(() => {
+    expect run_for("Elm", wishes, sites) == CommandResult { stdout: expected }
+  })
+}
+
+test "a blank that misses a requirement can be filled in" with scenarios {
+  wishes = """
+    require price at most 2e6
+    wish size: highest acres
+    wish price: lowest price
+    prefer size and price
+    """
+  sites = """
+    site,acres,price
+    Ivy,60,
+    Jay,50,1200000
+    Kit,80,2500000
+    """
+  expected = """
+    Preference: size and price
+
+    Not eligible
+      Ivy misses price at most 2e6 (has blank)
+        can't be judged on price (has blank)
+
+    Unbeaten if just one cell is set to
+      acres: nothing will do
+      price: at most 2000000
+
+    """
+  with_tool(() => {
+    expect run_for("Ivy", wishes, sites) == CommandResult { stdout: expected }
+  })
+}
+
+test "a column that's read as figures and as values isn't worked out" with scenarios {
+  wishes = """
+    require site is not Oak
+    require class is not 4
+    wish size: acres around 40
+    wish soil: lowest class
+    wish price: lowest price
+    prefer size then soil then price
+    """
+  sites = """
+    site,acres,class,price
+    Lark,40,1,700000
+    Moss,40.0,2,600000
+    Oak,40,1,100000
+    Pike,40,4,200000
+    """
+  expected = """
+    Preference: size then soil then price
+
+    Layer 1 (unbeaten)
+      Lark: size 40, soil 1, price 700000
+
+    Unbeaten if just one cell is set to
+      site: not worked out
+      acres: exactly 40
+      class: not worked out
+      price: any figure
+
+    """
+  with_tool(() => {
+    expect run_for("Lark", wishes, sites) == CommandResult { stdout: expected }
+  })
+}

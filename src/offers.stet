@@ -1,13 +1,19 @@
 // Works out what one cell of a site could be set to, for the site to be unbeaten.
 import ./brief { Brief }
 import ./candidates { Entry }
-import ./goal { Label }
+import ./goal { Aim, Condition, Label, Span, Step }
+import ./number { Number }
+import ./preference { Preference, Profile, Standing }
+import ./ranges
 import ./ranking { Site }
 
-pub type Offer = not_worked_out | values(Values)
+pub type Offer = not_worked_out | values(Values) | figures(Figures)
 
 // `listed` is in byte order.
 pub data Values { listed: List<Text>, any_unlisted: Bool }
+
+// `spans` is lowest first. `marks` has the figures that their ends should be put in terms of.
+pub data Figures { spans: List<Span>, marks: Set<i128> }
 
 // The values that any line lists for a column, with their repeats.
 fn listed_values(plan: Brief, entry: Entry, column: Size) -> List<Label> {
@@ -56,6 +62,76 @@ fn values(plan: Brief, entry: Entry, rivals: [Site], column: Size) -> Values {
   Values { listed: listed.sorted(), any_unlisted }
 }
 
+// Where the site stands on a wish, as the figure in one cell varies.
+type Position = fixed(Standing) | varying(Aim, Step)
+
+// All that depends on the figure: the conditions on its column, and a position for each wish.
+data Question { conditions: List<Condition>, positions: List<Position> }
+
+// This is none if another cell keeps the site from being ranked, whatever the figure.
+fn question_for(plan: Brief, entry: Entry, column: Size) -> Question? {
+  var conditions = List<Condition>(), positions = List<Position>()
+  for at, requirement in plan.requirements {
+    if entry.columns.requirements[at] == column {
+      conditions.push(requirement.condition)
+    } else if not entry.meets(plan, at) {
+      return none
+    }
+  }
+
+  for at, wish in plan.wishes {
+    if entry.columns.wishes[at] == column and wish.goal is :figure(aim, step) {
+      positions.push(:varying(aim, step))
+    } else {
+      positions.push(:fixed(try entry.standing(plan, at)))
+    }
+  }
+
+  Question { conditions, positions }
+}
+
+fn profile_at(positions: [Position], figure: Number) -> Profile {
+  positions.map(position => match position {
+    :fixed(standing) => standing
+    :varying(aim, step) => goal.figure_standing(aim, step, figure)
+  })
+}
+
+// The only figures at which the site's outcome against a rival can change.
+fn turning_points(positions: [Position], rival: [Standing]) -> List<i128> {
+  var points = List<i128>()
+  for at, position in positions {
+    if position is :varying(aim, step) { points.extend(goal.turning_points(aim, step, rival[at])) }
+  }
+
+  points.sort()
+  points.dedup()
+  points
+}
+
+// Each condition and each rival rules out some figures, and the rest will do. Each has only a few
+// marks of its own, and one figure settles the whole stretch between two of them. Trying every
+// stretch against every rival would take time in proportion to the square of the number of sites.
+fn figures(preference: Preference, question: Question, rivals: [Site]) -> Figures {
+  var ruled_out = List<Span>(), marks = Set<i128>()
+  for condition in question.conditions {
+    limits = condition.limits()
+    ruled_out.extend(ranges.pieces(limits).filter(piece => not condition.allows(piece.low)))
+    marks.extend(limits)
+  }
+
+  for rival in rivals {
+    points = turning_points(question.positions, rival.standings)
+    ruled_out.extend(ranges.pieces(points).filter(piece => {
+      preference.compare(rival.standings, profile_at(question.positions, piece.low)) is :wins
+    }))
+
+    marks.extend(points)
+  }
+
+  Figures { spans: ranges.gaps(ruled_out), marks }
+}
+
 // How the lines of the wishes file read a column.
 data Reading { as_figures: Bool, as_values: Bool }
 
@@ -85,6 +161,9 @@ fn reading_of(plan: Brief, entry: Entry, column: Size) -> Reading {
 pub fn for_column(plan: Brief, entry: Entry, rivals: [Site], column: Size) -> Offer? {
   Reading { as_figures, as_values } = reading_of(plan, entry, column)
   if not as_figures and not as_values { return none }
-  if column == entry.columns.name or as_figures { return :not_worked_out }
-  :values(values(plan, entry, rivals, column))
+  if column == entry.columns.name or (as_figures and as_values) { return :not_worked_out }
+  if as_values { return :values(values(plan, entry, rivals, column)) }
+  question =
+    question_for(plan, entry, column) else return :figures(Figures { spans: [], marks: Set() })
+  :figures(figures(plan.preference, question, rivals))
 }

@@ -4,6 +4,7 @@ import ./brief { Brief }
 import ./candidates { Entry, Excluded }
 import ./offers { Offer }
 import ./preference { beats }
+import ./ranges
 import ./ranking { Ranking, Site }
 import ./reasons
 
@@ -123,6 +124,7 @@ fn alternatives(choices: [Text]) -> Text {
 fn offered(offer: Offer) -> Text {
   match offer {
     :not_worked_out => "not worked out"
+    :figures(found) => alternatives(found.spans.map(span => ranges.describe(span, found.marks)))
     :values(values) => alternatives(
       if values.any_unlisted { values.listed + ["any unlisted value"] } else { values.listed }
     )
