@@ -1,6 +1,7 @@
 // These tests run the real main on a simulated machine.
 import server/scenarios { CommandResult, run_command, start_command, write_file }
 import ./model
+import ./number
 import ./samples { Sampler }
 
 const example_wishes: [u8] = embed "../example/warehouse.wishes"
@@ -601,5 +602,126 @@ test "a column that's read as figures and as values isn't worked out" with scena
     """
   with_tool(() => {
     expect run_for("Lark", wishes, sites) == CommandResult { stdout: expected }
+  })
+}
+
+// A few lots, so that there's often something to offer.
+fn few_lots(edit sampler: Sampler, rules: model.Rules) -> List<model.Lot> {
+  copy sampler.lots().filter(lot => not model.is_refused(rules, lot)).first_items(7)
+}
+
+test "the offers match a plain model, in any order of rows and columns" (seed: u32) with scenarios {
+  var sampler = Sampler.coarse(seed)
+  rules = sampler.rules()
+  var lots = few_lots(edit sampler, rules)
+  with_tool(() => {
+    wishes = sampler.wishes_file(rules)
+    for lot in copy lots.first_items(3) {
+      sampler.shuffle(edit lots)
+      sites = sampler.sites_file(lots)
+      var expected = List<Text>()
+      for written in sites.lines()[0].split(',') {
+        name = written.trim().trim_chars("\"")
+        column = samples.columns.find(name) else continue
+        if not model.is_read(rules, column) { continue }
+        offer = if samples.has_figures(column) {
+          model.offered_figures(rules, lots, lot, column, sampler.power)
+        } else {
+          model.offered_values(rules, lots, lot, column)
+        }
+
+        expected.push("{name}: {offer}")
+      }
+
+      expect offers_for(lot.name, wishes, sites) == expected
+    }
+  })
+}
+
+// Reads an offer of figures as its user would.
+fn has_figure(offer: Str, figure: i128) -> Bool {
+  offer.split_text(", or ").any(range => range.split_text(" and ").all(end => {
+    (words, some(last)) = end.cut_last(' ') else panic("`{end}` has only one word")
+    match words {
+      "any" => true
+      "nothing will" => false
+      "exactly" => figure == number.parse(last)
+      "at least" => figure >= number.parse(last)
+      "at most" => figure <= number.parse(last)
+      "above" => figure > number.parse(last)
+      "below" => figure < number.parse(last)
+      else => panic("`{end}` isn't the end of a range")
+    }
+  }))
+}
+
+// Returns some cells, and whether an offer takes each in. The figures are those in the column and
+// in the offer, the nearest on either side of each, and the extremes.
+fn cells_to_try(offer: Str, wishes: Str, column: Size, lots: [model.Lot]) -> List<(Text, Bool)> {
+  if not samples.has_figures(column) {
+    choices = offer.split_text(", or ").map(choice => choice.upper_ascii())
+    lines = wishes.upper_ascii()
+      .replace(",", "")
+      .lines()
+      .map(line => "{line} ")
+      .filter(line => line.contains(" {samples.columns[column].upper_ascii()} IS "))
+    return (samples.labels + ["R9"]).map(label => {
+      is_listed = lines.any(line => line.contains(" {label} "))
+      (label, choices.has(if is_listed { label } else { "ANY UNLISTED VALUE" }))
+    })
+  }
+
+  var figures: List<i128> = [-number.largest, number.largest]
+  for word in offer.replace(",", "").words().map(word => Text(word))
+      + lots.map(lot => lot.cells[column].written) {
+    figure = number.parse(word) catch number.Problem(_) { continue }
+    figures += [figure - 1, figure, figure + 1]
+  }
+
+  Set.of(figures)
+    .keys()
+    .filter_map(figure => number.Number.of(figure))
+    .map(figure => (number.plain_text(figure), has_figure(offer, figure)))
+}
+
+test "a rerun has the site in Layer 1 exactly if the cell was offered" (seed: u32) with scenarios {
+  var sampler = Sampler(seed)
+  rules = sampler.rules()
+  lots = few_lots(edit sampler, rules)
+  site = lots.first() else return
+  with_tool(() => {
+    wishes = sampler.wishes_file(rules)
+    for line in offers_for(site.name, wishes, sampler.sites_file(lots)) {
+      (name, some(offer)) = line.cut_text(": ") else panic("each line names a column")
+      column = samples.columns.find(name) else panic("it's one of the sample's")
+      for (cell, is_offered) in cells_to_try(offer, wishes, column, lots) {
+        var changed = copy lots
+        changed[0].cells[column].written = cell
+        (top, _) = run_on(wishes, sampler.sites_file(changed)).stdout.cut_text("\nLayer 2")
+        expect (cell, top.contains("\n  {site.name}: ")) == (cell, is_offered)
+      }
+    }
+  })
+}
+
+test "a range holds only the figures that a cell may have" with scenarios {
+  top = "99999999999999999.99999999999999999999"
+  next = "1.00000000000000000001"
+  cheap = "wish w: lowest x prefer w"
+  with_tool(() => {
+    sites = "site,x\nA,1\n"
+    expect offers_for("A", "require x above 1 require x below {next} {cheap}", sites)
+      == ["x: nothing will do"]
+    expect offers_for("A", "require x above 1 require x at most {next} {cheap}", sites)
+      == ["x: exactly {next}"]
+    expect offers_for("A", "require x above {top} {cheap}", sites) == ["x: nothing will do"]
+    expect offers_for("A", "require x below {next} {cheap}", sites) == ["x: below {next}"]
+    expect offers_for(
+      "A",
+      "wish w: x around {top} in steps of {top} prefer w",
+      "site,x\nA,1\nB,-{top}\n",
+    ) == ["x: any figure"]
+    expect offers_for("A", "wish w: x around 9e16 prefer w", "site,x\nA,1\nB,-9e16\n")
+      == ["x: at least -90000000000000000"]
   })
 }

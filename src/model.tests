@@ -289,6 +289,75 @@ fn listed(kind: Kind) -> List<Text> {
   }
 }
 
+pub fn is_read(rules: Rules, column: Size) -> Bool {
+  rules.requirements.any(each => each.column == column)
+    or rules.wishes.any(wish => wish.column == column)
+}
+
+fn would_do(rules: Rules, lots: [Lot], lot: Lot, column: Size, value: Value) -> Bool {
+  var changed = lot
+  changed.cells[column].value = value
+  is_unbeaten(rules, changed, lots.filter(other => other != lot))
+}
+
+fn either(choices: [Text]) -> Text {
+  if choices.is_empty() { "nothing will do" } else { choices.join(", or ") }
+}
+
+pub fn offered_values(rules: Rules, lots: [Lot], lot: Lot, column: Size) -> Text {
+  labels = rules.requirements
+      .filter(each => each.column == column)
+      .flat_map(each => listed(:meeting(each.check)))
+    + rules.wishes.filter(wish => wish.column == column).flat_map(wish => listed(wish.kind))
+  choices = Set.of(labels).keys().sorted() + ["any unlisted value"]
+  either(choices.filter(label => would_do(rules, lots, lot, column, :label(label))))
+}
+
+// Writes `count` times 10 to the power `power`.
+fn decimal(count: Int, power: Int) -> Text {
+  if count < 0 { return "-{decimal(-count, power)}" }
+  if count == 0 { return "0" }
+  if power >= 0 { return "{count}{"0".repeat(power)}" }
+  if count % 10 == 0 { return decimal(count / 10, power + 1) }
+  digits = count.zero_pad(1 - power)
+  "{digits[..digits.size + power]}.{digits[digits.size + power..]}"
+}
+
+// In a coarse sample, nothing changes this far from 0 or beyond.
+const reach = 50
+
+// Tries every count. The sample has to be coarse, so that an odd count stands for all the figures
+// between two even ones.
+pub fn offered_figures(rules: Rules, lots: [Lot], lot: Lot, column: Size, power: Int) -> Text {
+  tried = List.filled_by(
+    2 * reach + 1,
+    at => (at - reach, would_do(rules, lots, lot, column, :figure(at - reach))),
+  )
+  either(tried.chunks_by(each => each.1).filter(run => run[0].1).map(run => {
+    low = run[0].0
+    high = run[run.size - 1].0
+    if low == high and low % 2 == 0 { return "exactly {decimal(low, power)}" }
+    from = if low % 2 == 0 {
+      "at least {decimal(low, power)}"
+    } else {
+      "above {decimal(low - 1, power)}"
+    }
+
+    to = if high % 2 == 0 {
+      "at most {decimal(high, power)}"
+    } else {
+      "below {decimal(high + 1, power)}"
+    }
+
+    match (low == -reach, high == reach) {
+      (true, true) => "any figure"
+      (true, false) => to
+      (false, true) => from
+      (false, false) => "{from} and {to}"
+    }
+  }))
+}
+
 // Each cell that resembles a listed value, as its column, the cell and the value.
 pub fn lookalikes(rules: Rules, lots: [Lot]) -> List<(Size, Text, Text)> {
   lines = rules.requirements.map(each => (each.column, listed(:meeting(each.check))))

@@ -4,13 +4,18 @@ import ./model { Cell, Check, Kind, Lot, Requirement, Rules, Tree, Wish }
 
 // The first three columns hold figures, and the others hold labels.
 pub const columns: List<Text> = ["miles", "acres", "price", "zone", "soil"]
-const labels: List<Text> = ["M2", "M1", "M1/M2", "4", "4.0"]
+pub const labels: List<Text> = ["M2", "M1", "M1/M2", "4", "4.0"]
 
-fn has_figures(column: Size) -> Bool { column < 3 }
+pub fn has_figures(column: Size) -> Bool { column < 3 }
 
 // Every figure of a case is a small count of 10^`power`, so that ties are common.
 // Without an `identify` line, the sites' names come first.
-pub type Sampler { rng: random.Rng, power: Int, has_identify: Bool }
+pub type Sampler {
+  rng: random.Rng,
+  pub readonly power: Int,
+  has_identify: Bool,
+  is_coarse: Bool = false,
+}
 
 pub fn Sampler.new(seed: u32) -> Sampler {
   var rng = random.new(seed)
@@ -19,10 +24,21 @@ pub fn Sampler.new(seed: u32) -> Sampler {
   Sampler { rng, power, has_identify }
 }
 
+// Draws only what `model.offered_figures` can work out. Every count is small and even, so that the
+// odd ones stand for the figures in between, and the wishes file spells its values in capitals.
+pub fn Sampler.coarse(seed: u32) -> Sampler {
+  sampler = Sampler(seed)
+  Sampler { ..sampler, power: max(sampler.power, -19), is_coarse: true }
+}
+
+fn Sampler.grain(self) -> Int {
+  if @is_coarse { 2 } else { 1 }
+}
+
 fn Sampler.one_in(edit self, chances: Int) -> Bool { @rng.below(chances) == 0 }
 
 fn Sampler.count(edit self) -> Int {
-  if @one_in(8) { @rng.between(-99, 99) } else { @rng.between(-4, 5) }
+  if not @is_coarse and @one_in(8) { @rng.between(-99, 99) } else { @grain() * @rng.between(-4, 5) }
 }
 
 // Writes a figure in one of the ways that a file may.
@@ -41,7 +57,7 @@ fn Sampler.any_case(edit self, word: Str) -> Text {
 }
 
 fn Sampler.listing(edit self, words: [Text]) -> Text {
-  words.map(word => @any_case(word)).join(", ")
+  words.map(word => if @is_coarse { word } else { @any_case(word) }).join(", ")
 }
 
 // Only a requirement can say `above` or `below`.
@@ -52,8 +68,8 @@ fn Sampler.check(edit self, column: Size, is_required: Bool) -> (Check, Text) {
     return (:not_among(chosen), "is not {@listing(chosen)}")
   }
 
-  low = @rng.between(-5, 2)
-  high = low + @rng.below(8)
+  low = @grain() * @rng.between(-5, 2)
+  high = low + @grain() * @rng.below(8)
   match @rng.below(if is_required { 5 } else { 3 }) {
     0 => (:at_least(low), "at least {@figure(low)}")
     1 => (:at_most(high), "at most {@figure(high)}")
@@ -101,7 +117,7 @@ fn Sampler.kind(edit self, column: Size) -> (Kind, Text) {
 fn Sampler.wish(edit self, name: Str) -> Wish {
   column = @rng.below(columns.size)
   (kind, words) = @kind(column)
-  step: Int? = if has_figures(column) and @one_in(3) { @rng.between(1, 4) } else { none }
+  step: Int? = if has_figures(column) and @one_in(3) { @grain() * @rng.between(1, 4) } else { none }
   blanks_last = not @one_in(4)
   var written = "wish {name}: {words}"
   if step is some(size) { written += " in steps of {@figure(size)}" }
