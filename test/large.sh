@@ -45,3 +45,15 @@ awk 'BEGIN {
 }' > wishes
 printf 'site,x\nA,2\nB,1\n' | "$PROGRAM" wishes - > out
 grep -qF 'loses to B on w0 (2 vs 1)' out
+
+# 10,000 rivals that all trade with the site, and of which each rules out one figure.
+printf 'wish fit: x around 0\nwish room: highest x\nwish y: lowest y\nprefer fit and room and y\n' > wishes
+awk 'BEGIN { print "site,x,y\nA,0,1"; for (i = 1; i <= 10000; i++) print i "," i ",0" }' > sites
+"$PROGRAM" wishes sites --site A > out
+[ "$(grep -c '^    trades with' out)" = 10000 ]
+awk 'BEGIN {
+  printf "  x: above -1 and below 1"
+  for (i = 1; i < 10000; i++) printf ", or above %d and below %d", i, i + 1
+  print ", or above 10000\n  y: any figure"
+}' > expected
+tail -n 2 out | cmp - expected
