@@ -537,6 +537,8 @@ pub fn Entry.with_cell(self, column: Size, cell: Str) -> Entry {
 
 // This is none if the site is ineligible, or has a cell that would get the file refused.
 pub fn Entry.profile(self, plan: Brief) -> Profile? {
+  require @columns.wishes.size == plan.wishes.size
+
   verdict = judge(plan, @columns, @cells) catch BadCell(_) { return none }
   if verdict is :eligible(site) { site.standings } else { none }
 }

@@ -2,6 +2,7 @@
 import unicode
 import ./number { Number }
 import ./preference { Standing }
+import ./preference as order
 
 // "Around 40" is the span from 40 to 40, and "at least 40" runs from there to the largest number.
 pub data Span { low: Number, high: Number } where low <= high
@@ -99,9 +100,25 @@ pub fn figure_standing(aim: Aim, step: Step, value: Number) -> Standing {
   }
 }
 
+pub spec fn has_no_mark(low: Int, high: Int, marks: [i128]) -> Bool {
+  every mark in marks { mark < low or high < mark }
+}
+
 // The figures at which a site draws level with a standing, or stops being level with it. Between
 // two of these, it's always ahead, always level or always behind.
 pub fn turning_points(aim: Aim, step: Step, standing: Standing) -> List<i128> {
+  claim every low: Number {
+    every high: Number {
+      if low <= high and has_no_mark(low, high, result) {
+        order.is_same_side(
+          figure_standing(aim, step, low),
+          figure_standing(aim, step, high),
+          standing,
+        )
+      }
+    }
+  }
+
   if standing == blank_standing { return [] }
   start = step * if aim is :highest { -standing } else { standing }
 

@@ -2,10 +2,30 @@
 import ./goal { Span }
 import ./number { Number, largest, plain_text }
 
+pub spec fn covers(spans: [Span], figure: Int) -> Bool {
+  any span in spans { span.low <= figure <= span.high }
+}
+
+// The spans are lowest first, and there's a figure between any two.
+pub spec fn are_separate(spans: [Span]) -> Bool {
+  every at in 1..spans.size { spans[at - 1].high + 1 < spans[at].low }
+}
+
 // Returns the figures that are in none of the spans, lowest first, with those that touch made one.
 pub fn gaps(spans: [Span]) -> List<Span> {
+  claim every figure: Number { covers(result, figure) != covers(spans, figure) }
+  claim are_separate(result)
+
+  sorted = spans.sorted_by(span => span.low)
   var found = List<Span>(), next: i128 = -largest
-  for span in spans.sorted_by(span => span.low) {
+  for at, span in sorted {
+    invariant -largest <= next <= largest + 1
+    invariant are_separate(found) and every gap in found { gap.high + 1 < next }
+    invariant every done in 0..at { sorted[done].high < next }
+    invariant every figure: Number {
+      covers(found, figure) == (figure < next and not covers(sorted, figure))
+    }
+
     if next < span.low { found.push(Span { low: next, high: span.low - 1 }) }
     next = max(next, span.high + 1)
   }
@@ -17,6 +37,11 @@ pub fn gaps(spans: [Span]) -> List<Span> {
 // Splits all figures into each mark by itself and the stretches between them, in no special order.
 // A mark that no cell could hold splits nothing.
 pub fn pieces(marks: [i128]) -> List<Span> {
+  claim every figure: Number { covers(result, figure) }
+  claim every piece in result {
+    piece.low == piece.high or goal.has_no_mark(piece.low, piece.high, marks)
+  }
+
   points = marks.filter_map(mark => Number.of(mark)).map(mark => Span { low: mark, high: mark })
   points + gaps(points)
 }

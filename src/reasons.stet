@@ -44,14 +44,50 @@ pub fn deciding_wishes(
   }
 }
 
+// A tied wish doesn't count, and among priorities only the first that isn't a tie does.
+spec fn counts(preference: Preference, a: [Standing], b: [Standing], wish: Int) -> Bool {
+  match preference {
+    :wish(own) => own == wish and standing(a, wish) != standing(b, wish)
+    :equal(first, second) => counts(first, a, b, wish) or counts(second, a, b, wish)
+    :ranked(first, second) => if ties(first, a, b) {
+      counts(second, a, b, wish)
+    } else {
+      counts(first, a, b, wish)
+    }
+  }
+}
+
 // Returns the wishes that tell two sites apart, whether or not either wins, in the order that
-// they're written. Among priorities, only the first that isn't a tie counts.
+// they're written.
 pub fn counted_wishes(preference: Preference, a: [Standing], b: [Standing]) -> List<Size> {
+  claim every wish: Size { result.count_of(wish) == Int(counts(preference, a, b, wish)) }
+  claim result.is_empty() == ties(preference, a, b)
+  claim every wish in result { standing(a, wish) != standing(b, wish) }
+
+  // A site is behind on none of them exactly if it wins or ties. So a tradeoff has some each way.
+  claim (every wish in result { standing(a, wish) < standing(b, wish) })
+    == (beats(preference, a, b) or ties(preference, a, b))
+  claim (every wish in result { standing(b, wish) < standing(a, wish) })
+    == (beats(preference, b, a) or ties(preference, a, b))
+
+  proof if preference is :equal(first, second) | :ranked(first, second) {
+    order.one_outcome(first, a, b)
+    order.one_outcome(second, a, b)
+  }
+
   match preference {
     :wish(wish) => if a[wish] == b[wish] { [] } else { [wish] }
     :equal(first, second) => {
       var wishes = counted_wishes(first, a, b)
-      for wish in counted_wishes(second, a, b) { wishes.push_unique(wish) }
+      more = counted_wishes(second, a, b)
+      for at, next in more {
+        invariant every wish: Size {
+          wishes.count_of(wish) == Int(counts(first, a, b, wish) or more[..at].has(wish))
+        }
+
+        wishes.push_unique(next)
+      }
+
       wishes
     }
     :ranked(first, second) => {

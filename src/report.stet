@@ -3,7 +3,7 @@ import printf
 import ./brief { Brief }
 import ./candidates { Entry, Excluded }
 import ./offers { Offer }
-import ./preference { beats }
+import ./preference { beats, standing, ties }
 import ./ranges
 import ./ranking { Ranking, Site }
 import ./reasons
@@ -94,6 +94,23 @@ pub fn layers(plan: Brief, ranked: Ranking, excluded: [Excluded]) -> Text {
 
 // Says how a site fares against one that's unbeaten.
 fn rivalry(plan: Brief, site: Site, rival: Site) -> Text {
+  spec all = reasons.counted_wishes(plan.preference, site.standings, rival.standings)
+  spec gained = all.filter(wish => standing(site.standings, wish) < standing(rival.standings, wish))
+  spec lost = all.filter(wish => standing(site.standings, wish) > standing(rival.standings, wish))
+  claim if ties(plan.preference, site.standings, rival.standings) {
+    result == "ties with {rival.name}"
+  } else if beats(plan.preference, rival.standings, site.standings) {
+    gained.is_empty()
+      and not lost.is_empty()
+      and result == "loses to {rival.name} on {contrast(plan, lost, site, rival)}"
+  } else {
+    not gained.is_empty()
+      and not lost.is_empty()
+      and result
+        == "trades with {rival.name}: better on {contrast(plan, gained, site, rival)}; "
+          + "worse on {contrast(plan, lost, site, rival)}"
+  }
+
   counted = reasons.counted_wishes(plan.preference, site.standings, rival.standings)
   better = counted.filter(wish => site.standings[wish] < rival.standings[wish])
   worse = counted.filter(wish => site.standings[wish] > rival.standings[wish])

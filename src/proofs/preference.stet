@@ -70,3 +70,23 @@ pub proof fn winners_sort_first(preference: Preference, a: [Standing], b: [Stand
     winners_sort_first(second, a, b)
   }
 }
+
+// Whether two standings are both ahead of another, both level with it or both behind it.
+pub spec fn is_same_side(a: Int, b: Int, other: Int) -> Bool {
+  (a < other) == (b < other) and (a == other) == (b == other)
+}
+
+// It only matters who is ahead on each wish, and not by how much.
+pub proof fn margins_are_ignored(
+  preference: Preference,
+  rival: [Standing],
+  a: [Standing],
+  b: [Standing],
+) {
+  require every wish: Size {
+    is_same_side(standing(a, wish), standing(b, wish), standing(rival, wish))
+  }
+
+  claim beats(preference, rival, a) == beats(preference, rival, b)
+  claim ties(preference, rival, a) == ties(preference, rival, b)
+}
