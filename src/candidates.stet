@@ -301,22 +301,22 @@ fn find_columns(header: [Label], plan: Brief) -> Columns {
 spec fn name_of(columns: Columns, row: [Text]) -> Str { row.get(columns.name) else "" }
 
 // The cell that a requirement or a wish reads, given its position in the brief.
-spec fn cell_of(positions: [Size], at: Int, row: [Text]) -> Str {
+pub spec fn cell_of(positions: [Size], at: Int, row: [Text]) -> Str {
   column = positions.get(at) else return ""
   row.get(column) else ""
 }
 
-spec fn is_met(plan: Brief, columns: Columns, row: [Text], at: Int) -> Bool {
+pub spec fn is_met(plan: Brief, columns: Columns, row: [Text], at: Int) -> Bool {
   plan.requirements.get(at) is some(requirement)
     and goal.satisfies(cell_of(columns.requirements, at, row), requirement.condition)
 }
 
-spec fn is_eligible(plan: Brief, columns: Columns, row: [Text]) -> Bool {
+pub spec fn is_eligible(plan: Brief, columns: Columns, row: [Text]) -> Bool {
   every at in 0..plan.requirements.size { is_met(plan, columns, row, at) }
 }
 
 // Whether each cell that matters can be read. An ineligible site's wishes don't matter.
-spec fn is_readable(plan: Brief, columns: Columns, row: [Text]) -> Bool {
+pub spec fn is_readable(plan: Brief, columns: Columns, row: [Text]) -> Bool {
   (every at, requirement in plan.requirements {
     goal.can_check(cell_of(columns.requirements, at, row), requirement.condition)
   })
@@ -357,6 +357,14 @@ spec fn is_exclusion_of(plan: Brief, columns: Columns, row: [Text], site: Exclud
     and lists_misses(plan, columns, row, plan.requirements.size, site.unmet)
 }
 
+// Whether each wish about a figure finds a figure or a blank.
+spec fn has_figures(plan: Brief, columns: Columns, row: [Text]) -> Bool {
+  every at, wish in plan.wishes {
+    cell = cell_of(columns.wishes, at, row)
+    wish.goal is :label(_) or cell.is_empty() or number.parse(cell) returns _
+  }
+}
+
 type Verdict = eligible(Site) | excluded(Excluded)
 
 // An ineligible site's wishes aren't read, so their cells may hold anything.
@@ -365,6 +373,7 @@ fn judge(plan: Brief, columns: Columns, row: [Text]) -> Verdict {
   claim succeeds == is_readable(plan, columns, row)
   claim if succeeds { (result is :eligible(_)) == is_eligible(plan, columns, row) }
   claim if succeeds and result is :eligible(site) { is_site_of(plan, columns, row, site) }
+  claim if succeeds and result is :eligible(_) { has_figures(plan, columns, row) }
   claim if succeeds and result is :excluded(site) { is_exclusion_of(plan, columns, row, site) }
 
   name = row[columns.name]
@@ -518,13 +527,30 @@ pub fn Entry.name(self) -> Str { @cells[@columns.name] }
 // The cell that a wish reads, given the wish's position.
 pub fn Entry.wish_cell(self, wish: Size) -> Str { @cells[@columns.wishes[wish]] }
 
+// Whether a wish can judge a row's cell, given the wish's position.
+pub spec fn can_judge(plan: Brief, columns: Columns, row: [Text], at: Int) -> Bool {
+  plan.wishes.get(at) is some(wish) and standing_on(wish, cell_of(columns.wishes, at, row)) succeeds
+}
+
+// Whether it can, and gives the cell this standing.
+pub spec fn stands_at(plan: Brief, columns: Columns, row: [Text], at: Int, standing: Int) -> Bool {
+  plan.wishes.get(at) is some(wish)
+    and standing_on(wish, cell_of(columns.wishes, at, row)) returns found
+    and found == standing
+}
+
 // This is none if the wish can't judge the site's cell.
 pub fn Entry.standing(self, plan: Brief, wish: Size) -> Standing? {
+  claim (result is not none) == can_judge(plan, @columns, @cells, wish)
+  claim if result is some(standing) { stands_at(plan, @columns, @cells, wish, standing) }
+
   standing_on(plan.wishes[wish], @wish_cell(wish)) catch BadCell(_) { return none }
 }
 
 // Takes the requirement's position.
 pub fn Entry.meets(self, plan: Brief, requirement: Size) -> Bool {
+  claim result == is_met(plan, @columns, @cells, requirement)
+
   cell = @cells[@columns.requirements[requirement]]
   meets(plan.requirements[requirement], cell) catch BadCell(_) { false }
 }
@@ -538,12 +564,21 @@ pub fn Entry.with_cell(self, column: Size, cell: Str) -> Entry {
 // This is none if the site is ineligible, or has a cell that would get the file refused.
 pub fn Entry.profile(self, plan: Brief) -> Profile? {
   require @columns.wishes.size == plan.wishes.size
+  claim (result is not none)
+    == (is_eligible(plan, @columns, @cells) and is_readable(plan, @columns, @cells))
+  claim if result is not none { has_figures(plan, @columns, @cells) }
+  claim if result is some(standings) {
+    standings.size == plan.wishes.size
+      and every at, standing in standings { stands_at(plan, @columns, @cells, at, standing) }
+  }
 
   verdict = judge(plan, @columns, @cells) catch BadCell(_) { return none }
   if verdict is :eligible(site) { site.standings } else { none }
 }
 
 pub fn Entry.repeats_header(self) -> Bool {
+  claim result == is_second_header(@header, @cells)
+
   has_same_keys(@cells, @header.map(name => unmarked_key(name.text)))
 }
 
@@ -561,6 +596,20 @@ pub fn read(text: Str, plan: Brief, chosen_name: Text? = none) -> Candidates {
     read_sheet(text) returns sheet
       and find_columns(sheet.header, plan) returns columns
       and accounts_for(plan, columns, sheet.rows, result)
+  }
+
+  // The chosen site is the row with that name, and there's none only if no row has it.
+  claim if succeeds
+      and read_sheet(text) returns sheet
+      and find_columns(sheet.header, plan) returns columns
+      and chosen_name is some(name) {
+    if result.chosen is some(entry) {
+      entry.header == sheet.header and entry.columns == columns and any row in sheet.rows {
+        row.cells == entry.cells and name_key_of(columns, row) == unicode.name_key(name)
+      }
+    } else {
+      every row in sheet.rows { name_key_of(columns, row) != unicode.name_key(name) }
+    }
   }
 
   // No lookalike goes unmentioned, whether its site is eligible or not.

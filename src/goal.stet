@@ -220,7 +220,18 @@ pub fn Condition.limits(self) -> List<i128> {
   }
 }
 
+pub spec fn is_allowed(figure: Int, condition: Condition) -> Bool {
+  match condition {
+    :within(span) => span.low <= figure <= span.high
+    :above(limit) => limit < figure
+    :below(limit) => figure < limit
+    :one_of(_) | :none_of(_) => false
+  }
+}
+
 pub fn Condition.allows(self, figure: Number) -> Bool {
+  claim result == is_allowed(figure, self)
+
   match self {
     :within(span) => span.low <= figure <= span.high
     :above(limit) => figure > limit

@@ -3,9 +3,12 @@ import ./brief { Brief }
 import ./candidates { Entry }
 import ./goal { Aim, Condition, Label, Span, Step }
 import ./number { Number }
-import ./preference { Preference, Profile, Standing }
-import ./ranges
+import ./preference { Preference, Profile, Standing, beats }
+import ./preference as order
+import ./ranges { covers }
 import ./ranking { Site }
+
+part proofs/offers
 
 pub type Offer = not_worked_out | values(Values) | figures(Figures)
 
@@ -41,7 +44,12 @@ fn an_unlisted_value(labels: [Label]) -> Text {
   text
 }
 
+// Whether the row would be ranked, and in the top layer.
 fn is_unbeaten(plan: Brief, entry: Entry, rivals: [Site]) -> Bool {
+  claim result
+    == (entry.profile(plan) is some(standings)
+      and every rival in rivals { not beats(plan.preference, rival.standings, standings) })
+
   standings = entry.profile(plan) else return false
   rivals.all(rival => plan.preference.compare(rival.standings, standings) is not :wins)
 }
@@ -70,8 +78,18 @@ data Question { conditions: List<Condition>, positions: List<Position> }
 
 // This is none if another cell keeps the site from being ranked, whatever the figure.
 fn question_for(plan: Brief, entry: Entry, column: Size) -> Question? {
+  claim (result is not none) == is_otherwise_ranked(plan, entry, column)
+  claim if result is some(question) {
+    has_conditions(plan, entry, column, plan.requirements.size, question.conditions)
+      and question.positions.size == plan.wishes.size
+      and has_positions(plan, entry, column, question.positions)
+  }
+
   var conditions = List<Condition>(), positions = List<Position>()
   for at, requirement in plan.requirements {
+    invariant has_conditions(plan, entry, column, at, conditions)
+    invariant every done in 0..at { is_met_elsewhere(plan, entry, column, done) }
+
     if entry.columns.requirements[at] == column {
       conditions.push(requirement.condition)
     } else if not entry.meets(plan, at) {
@@ -80,6 +98,8 @@ fn question_for(plan: Brief, entry: Entry, column: Size) -> Question? {
   }
 
   for at, wish in plan.wishes {
+    invariant positions.size == at and has_positions(plan, entry, column, positions)
+
     if entry.columns.wishes[at] == column and wish.goal is :figure(aim, step) {
       positions.push(:varying(aim, step))
     } else {
@@ -91,6 +111,8 @@ fn question_for(plan: Brief, entry: Entry, column: Size) -> Question? {
 }
 
 fn profile_at(positions: [Position], figure: Number) -> Profile {
+  claim result == standings_at(positions, figure)
+
   positions.map(position => match position {
     :fixed(standing) => standing
     :varying(aim, step) => goal.figure_standing(aim, step, figure)
@@ -99,8 +121,16 @@ fn profile_at(positions: [Position], figure: Number) -> Profile {
 
 // The only figures at which the site's outcome against a rival can change.
 fn turning_points(positions: [Position], rival: [Standing]) -> List<i128> {
+  claim every at in 0..positions.size {
+    turns_only_at(positions[at], order.standing(rival, at), result)
+  }
+
   var points = List<i128>()
   for at, position in positions {
+    invariant every done in 0..at {
+      turns_only_at(positions[done], order.standing(rival, done), points)
+    }
+
     if position is :varying(aim, step) { points.extend(goal.turning_points(aim, step, rival[at])) }
   }
 
@@ -109,23 +139,72 @@ fn turning_points(positions: [Position], rival: [Standing]) -> List<i128> {
   points
 }
 
-// Each condition and each rival rules out some figures, and the rest will do. Each has only a few
-// marks of its own, and one figure settles the whole stretch between two of them. Trying every
-// stretch against every rival would take time in proportion to the square of the number of sites.
-fn figures(preference: Preference, question: Question, rivals: [Site]) -> Figures {
-  var ruled_out = List<Span>(), marks = Set<i128>()
-  for condition in question.conditions {
-    limits = condition.limits()
-    ruled_out.extend(ranges.pieces(limits).filter(piece => not condition.allows(piece.low)))
-    marks.extend(limits)
+fn disallowed(condition: Condition) -> List<Span> {
+  claim every figure: Number { covers(result, figure) != goal.is_allowed(figure, condition) }
+
+  ranges.pieces(condition.limits()).filter(piece => not condition.allows(piece.low))
+}
+
+// The figures at which a rival beats the site. One figure settles the whole stretch between two
+// turning points.
+fn beaten(
+  preference: Preference,
+  positions: [Position],
+  rival: [Standing],
+  points: [i128],
+) -> List<Span> {
+  proved require every at in 0..positions.size {
+    turns_only_at(positions[at], order.standing(rival, at), points)
   }
 
-  for rival in rivals {
-    points = turning_points(question.positions, rival.standings)
-    ruled_out.extend(ranges.pieces(points).filter(piece => {
-      preference.compare(rival.standings, profile_at(question.positions, piece.low)) is :wins
-    }))
+  claim every figure: Number {
+    covers(result, figure) == beats(preference, rival, standings_at(positions, figure))
+  }
 
+  pieces = ranges.pieces(points)
+  prove every piece in pieces {
+    every figure: Number {
+      if piece.low <= figure <= piece.high {
+        beats(preference, rival, standings_at(positions, figure))
+          == beats(preference, rival, standings_at(positions, piece.low))
+      }
+    }
+  } by {
+    fares_alike(preference, positions, rival, points, piece.low, figure)
+  }
+
+  pieces.filter(piece => preference.compare(rival, profile_at(positions, piece.low)) is :wins)
+}
+
+// Each condition and each rival rules out some figures, and the rest will do. A rival is only
+// tried at its own few turning points, since trying it at everyone's would take quadratic time.
+fn figures(preference: Preference, question: Question, rivals: [Site]) -> Figures {
+  claim ranges.are_separate(result.spans)
+  claim every figure: Number {
+    covers(result.spans, figure)
+      == (all_allow(question.conditions, figure)
+        and none_beats(preference, rivals, standings_at(question.positions, figure)))
+  }
+
+  var ruled_out = List<Span>(), marks = Set<i128>()
+  for at, condition in question.conditions {
+    invariant every figure: Number {
+      covers(ruled_out, figure) != all_allow(question.conditions[..at], figure)
+    }
+
+    ruled_out.extend(disallowed(condition))
+    marks.extend(condition.limits())
+  }
+
+  for at, rival in rivals {
+    invariant every figure: Number {
+      covers(ruled_out, figure)
+        != (all_allow(question.conditions, figure)
+          and none_beats(preference, rivals[..at], standings_at(question.positions, figure)))
+    }
+
+    points = turning_points(question.positions, rival.standings)
+    ruled_out.extend(beaten(preference, question.positions, rival.standings, points))
     marks.extend(points)
   }
 
@@ -135,7 +214,20 @@ fn figures(preference: Preference, question: Question, rivals: [Site]) -> Figure
 // How the lines of the wishes file read a column.
 data Reading { as_figures: Bool, as_values: Bool }
 
+spec fn is_read(plan: Brief, entry: Entry, column: Size, as_values: Bool) -> Bool {
+  (any at, requirement in plan.requirements {
+    entry.columns.requirements.get(at) == column
+      and (requirement.condition is :one_of(_) | :none_of(_)) == as_values
+  })
+    or any at, wish in plan.wishes {
+      entry.columns.wishes.get(at) == column and (wish.goal is :label(_)) == as_values
+    }
+}
+
 fn reading_of(plan: Brief, entry: Entry, column: Size) -> Reading {
+  claim result.as_figures == is_read(plan, entry, column, as_values: false)
+  claim result.as_values == is_read(plan, entry, column, as_values: true)
+
   var reading = Reading { as_figures: false, as_values: false }
   for at, requirement in plan.requirements {
     if entry.columns.requirements[at] != column { continue }
@@ -159,6 +251,15 @@ fn reading_of(plan: Brief, entry: Entry, column: Size) -> Reading {
 // This is none if nothing reads the column. `rivals` has to be all the other eligible sites, since
 // one that this site beats now may beat it once the cell has changed.
 pub fn for_column(plan: Brief, entry: Entry, rivals: [Site], column: Size) -> Offer? {
+  spec has_figures = is_read(plan, entry, column, as_values: false)
+  spec has_values = is_read(plan, entry, column, as_values: true)
+  claim (result is not none) == (has_figures or has_values)
+  claim if result is some(offer) {
+    (offer is :not_worked_out) == (column == entry.columns.name or (has_figures and has_values))
+  }
+
+  claim if result is some(:figures(found)) { not has_values and ranges.are_separate(found.spans) }
+
   Reading { as_figures, as_values } = reading_of(plan, entry, column)
   if not as_figures and not as_values { return none }
   if column == entry.columns.name or (as_figures and as_values) { return :not_worked_out }
@@ -166,4 +267,30 @@ pub fn for_column(plan: Brief, entry: Entry, rivals: [Site], column: Size) -> Of
   question =
     question_for(plan, entry, column) else return :figures(Figures { spans: [], marks: Set() })
   :figures(figures(plan.preference, question, rivals))
+}
+
+// A cell that isn't blank leaves the site unbeaten exactly if it's a figure in an offered range.
+pub proof fn the_right_figures_are_offered(
+  plan: Brief,
+  entry: Entry,
+  rivals: [Site],
+  column: Size,
+  cell: Str,
+) {
+  require entry.columns.wishes.size == plan.wishes.size, not cell.is_empty()
+  claim if for_column(plan, entry, rivals, column) returns some(:figures(found))
+      and entry.with_cell(column, cell) returns changed
+      and is_unbeaten(plan, changed, rivals) returns would_do {
+    (if number.parse(cell) returns figure { would_do == covers(found.spans, figure) })
+      and if number.parse(cell) fails { not would_do }
+  }
+
+  if for_column(plan, entry, rivals, column) returns some(:figures(_))
+      and entry.with_cell(column, cell) returns changed {
+    if number.parse(cell) returns figure {
+      asks_the_right_question(plan, entry, column, cell, changed, figure)
+    }
+
+    needs_a_figure(plan, changed, column)
+  }
 }
