@@ -15,6 +15,7 @@ pub const exact: Step = 1
 
 // A value such as a zoning class, as it was written and as it's matched.
 pub type Label { pub readonly text: Text, pub readonly key: Text }
+  claim @key == unicode.name_key(@text)
 
 pub fn Label.new(text: Str) -> Label { Label { text, key: unicode.name_key(text) } }
 
@@ -47,7 +48,7 @@ spec fn is_in_tier(tiers: Tiers, key: Str, tier: Int) -> Bool {
     or (tiers.others is some(others) and others == tier and not is_listed(tiers, key))
 }
 
-spec fn is_listed(tiers: Tiers, key: Str) -> Bool {
+pub spec fn is_listed(tiers: Tiers, key: Str) -> Bool {
   any labels in tiers.listed { is_among(labels, key) }
 }
 

@@ -1,5 +1,6 @@
 // Works out what one cell of a site could be set to, for the site to be unbeaten.
-import ./brief { Brief }
+import unicode
+import ./brief { Brief, Requirement, Wish }
 import ./candidates { Entry }
 import ./goal { Aim, Condition, Label, Span, Step }
 import ./number { Number }
@@ -20,8 +21,16 @@ pub data Figures { spans: List<Span>, marks: Set<i128> }
 
 // The values that any line lists for a column, with their repeats.
 fn listed_values(plan: Brief, entry: Entry, column: Size) -> List<Label> {
+  claim every key: Text {
+    goal.is_among(result, key) == is_listed(plan, entry, column, key)
+  }
+
   var labels = List<Label>()
   for at, requirement in plan.requirements {
+    invariant every key: Text {
+      goal.is_among(labels, key) == is_required(plan.requirements[..at], entry, column, key)
+    }
+
     if entry.columns.requirements[at] == column
         and requirement.condition is :one_of(listed) | :none_of(listed) {
       labels.extend(listed)
@@ -29,6 +38,12 @@ fn listed_values(plan: Brief, entry: Entry, column: Size) -> List<Label> {
   }
 
   for at, wish in plan.wishes {
+    invariant every key: Text {
+      goal.is_among(labels, key)
+        == (is_required(plan.requirements, entry, column, key)
+          or is_wished(plan.wishes[..at], entry, column, key))
+    }
+
     if entry.columns.wishes[at] == column and wish.goal is :label(tiers) {
       labels.extend(tiers.listed.flat_map(tier => tier))
     }
@@ -39,6 +54,8 @@ fn listed_values(plan: Brief, entry: Entry, column: Size) -> List<Label> {
 
 // No line can tell one unlisted value from another, so this one stands for them all.
 fn an_unlisted_value(labels: [Label]) -> Text {
+  claim not result.is_empty() and not goal.is_among(labels, unicode.name_key(result))
+
   var text = "?"
   while goal.lists(labels, Label(text)) { text += "?" }
   text
@@ -54,17 +71,34 @@ fn is_unbeaten(plan: Brief, entry: Entry, rivals: [Site]) -> Bool {
   rivals.all(rival => plan.preference.compare(rival.standings, standings) is not :wins)
 }
 
+// Keeps the first spelling of each value.
+fn distinct(labels: [Label]) -> List<Label> {
+  claim every key: Text {
+    result.count(label => label.key == key) == Int(goal.is_among(labels, key))
+  }
+
+  var kept = List<Label>(), seen = Set<Text>()
+  for at, next in labels {
+    invariant every key: Text { seen.has(key) == goal.is_among(labels[..at], key) }
+    invariant every key: Text { kept.count(label => label.key == key) == Int(seen.has(key)) }
+
+    if seen.add(next.key) { kept.push(next) }
+  }
+
+  kept
+}
+
+fn would_do(plan: Brief, entry: Entry, rivals: [Site], column: Size, value: Str) -> Bool {
+  changed = entry.with_cell(column, value)
+  is_unbeaten(plan, changed, rivals) and not changed.repeats_header()
+}
+
 // Tries each value in the cell.
 fn values(plan: Brief, entry: Entry, rivals: [Site], column: Size) -> Values {
-  labels = listed_values(plan, entry, column)
-  var listed = List<Text>(), seen = Set<Text>()
-  for label in labels {
-    if not seen.add(label.key) { continue }
-    changed = entry.with_cell(column, label.text)
-    if is_unbeaten(plan, changed, rivals) and not changed.repeats_header() {
-      listed.push(label.text)
-    }
-  }
+  labels = distinct(listed_values(plan, entry, column))
+  listed = labels
+    .filter(label => would_do(plan, entry, rivals, column, label.text))
+    .map(label => label.text)
 
   any_unlisted = is_unbeaten(plan, entry.with_cell(column, an_unlisted_value(labels)), rivals)
   Values { listed: listed.sorted(), any_unlisted }
@@ -258,6 +292,19 @@ pub fn for_column(plan: Brief, entry: Entry, rivals: [Site], column: Size) -> Of
     (offer is :not_worked_out) == (column == entry.columns.name or (has_figures and has_values))
   }
 
+  // A listed value is offered exactly if it would do. One that's unlisted stands for the others.
+  claim if result is some(:values(found)) {
+    labels = distinct(listed_values(plan, entry, column))
+    not has_figures
+      and found.listed
+        == labels
+          .filter(label => would_do(plan, entry, rivals, column, label.text))
+          .map(label => label.text)
+          .sorted()
+      and found.any_unlisted
+        == is_unbeaten(plan, entry.with_cell(column, an_unlisted_value(labels)), rivals)
+  }
+
   claim if result is some(:figures(found)) { not has_values and ranges.are_separate(found.spans) }
 
   Reading { as_figures, as_values } = reading_of(plan, entry, column)
@@ -280,9 +327,9 @@ pub proof fn the_right_figures_are_offered(
   require entry.columns.wishes.size == plan.wishes.size, not cell.is_empty()
   claim if for_column(plan, entry, rivals, column) returns some(:figures(found))
       and entry.with_cell(column, cell) returns changed
-      and is_unbeaten(plan, changed, rivals) returns would_do {
-    (if number.parse(cell) returns figure { would_do == covers(found.spans, figure) })
-      and if number.parse(cell) fails { not would_do }
+      and is_unbeaten(plan, changed, rivals) returns is_in {
+    (if number.parse(cell) returns figure { is_in == covers(found.spans, figure) })
+      and if number.parse(cell) fails { not is_in }
   }
 
   if for_column(plan, entry, rivals, column) returns some(:figures(_))
@@ -292,5 +339,55 @@ pub proof fn the_right_figures_are_offered(
     }
 
     needs_a_figure(plan, changed, column)
+  }
+}
+
+// So trying one spelling of a value settles them all, and so does trying one unlisted value.
+pub proof fn like_values_fare_alike(
+  plan: Brief,
+  entry: Entry,
+  rivals: [Site],
+  column: Size,
+  one: Str,
+  other: Str,
+) {
+  require entry.columns.wishes.size == plan.wishes.size, not one.is_empty(), not other.is_empty()
+  require not is_read(plan, entry, column, as_values: false)
+  require unicode.name_key(one) == unicode.name_key(other)
+    or not (is_listed(plan, entry, column, unicode.name_key(one))
+      or is_listed(plan, entry, column, unicode.name_key(other)))
+  claim if entry.with_cell(column, one) returns a
+      and entry.with_cell(column, other) returns b
+      and (every at in 0..plan.wishes.size {
+        a.standing(plan, at) returns _ and b.standing(plan, at) returns _
+      })
+      and is_unbeaten(plan, a, rivals) returns a_is_in
+      and is_unbeaten(plan, b, rivals) returns b_is_in {
+    a_is_in == b_is_in
+  }
+
+  if entry.with_cell(column, one) returns a
+      and entry.with_cell(column, other) returns b
+      and (every at in 0..plan.wishes.size {
+        a.standing(plan, at) returns _ and b.standing(plan, at) returns _
+      })
+      and a.profile(plan) returns a_profile
+      and b.profile(plan) returns b_profile {
+    prove every at in 0..plan.requirements.size {
+      candidates.is_met(plan, a.columns, a.cells, at)
+        == candidates.is_met(plan, b.columns, b.cells, at)
+    }
+
+    prove every at in 0..plan.wishes.size { a.standing(plan, at) == b.standing(plan, at) } by {
+      stand_alike(plan, a, b, at)
+    }
+
+    prove every at in 0..plan.wishes.size {
+      candidates.can_judge(plan, a.columns, a.cells, at)
+        == candidates.can_judge(plan, b.columns, b.cells, at)
+    }
+
+    prove (a_profile is none) == (b_profile is none)
+    prove a_profile == b_profile
   }
 }
