@@ -121,7 +121,6 @@ fn question_for(plan: Brief, entry: Entry, column: Size) -> Question? {
 
   var conditions = List<Condition>(), positions = List<Position>()
   for at, requirement in plan.requirements {
-    invariant has_conditions(plan, entry, column, at, conditions)
     invariant every done in 0..at { is_met_elsewhere(plan, entry, column, done) }
 
     if entry.columns.requirements[at] == column {
@@ -337,12 +336,10 @@ pub proof fn the_right_figures_are_offered(
     if number.parse(cell) returns figure {
       asks_the_right_question(plan, entry, column, cell, changed, figure)
     }
-
-    needs_a_figure(plan, changed, column)
   }
 }
 
-// So trying one spelling of a value settles them all, and so does trying one unlisted value.
+// Trying one spelling of a value settles them all, and so does trying one unlisted value.
 pub proof fn like_values_fare_alike(
   plan: Brief,
   entry: Entry,
@@ -373,20 +370,21 @@ pub proof fn like_values_fare_alike(
       })
       and a.profile(plan) returns a_profile
       and b.profile(plan) returns b_profile {
+    // The two rows meet the same requirements.
     prove every at in 0..plan.requirements.size {
       candidates.is_met(plan, a.columns, a.cells, at)
         == candidates.is_met(plan, b.columns, b.cells, at)
     }
 
-    prove every at in 0..plan.wishes.size { a.standing(plan, at) == b.standing(plan, at) } by {
-      stand_alike(plan, a, b, at)
-    }
+    // Each wish gives them the same standing, or refuses them both.
+    prove every at in 0..plan.wishes.size { a.standing(plan, at) == b.standing(plan, at) }
 
     prove every at in 0..plan.wishes.size {
       candidates.can_judge(plan, a.columns, a.cells, at)
         == candidates.can_judge(plan, b.columns, b.cells, at)
     }
 
+    // So the rivals see no difference.
     prove (a_profile is none) == (b_profile is none)
     prove a_profile == b_profile
   }

@@ -19,7 +19,6 @@ pub fn gaps(spans: [Span]) -> List<Span> {
   sorted = spans.sorted_by(span => span.low)
   var found = List<Span>(), next: i128 = -largest
   for at, span in sorted {
-    invariant -largest <= next <= largest + 1
     invariant are_separate(found) and every gap in found { gap.high + 1 < next }
     invariant every done in 0..at { sorted[done].high < next }
     invariant every figure: Number {

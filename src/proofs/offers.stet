@@ -151,12 +151,6 @@ proof fn asks_the_right_question(
   }
 }
 
-proof fn needs_a_figure(plan: Brief, entry: Entry, column: Size) {
-  require entry.columns.wishes.size == plan.wishes.size, column < entry.cells.size
-  require is_read(plan, entry, column, as_values: false), not entry.cells[column].is_empty()
-  claim if entry.profile(plan) returns some(_) { not (number.parse(entry.cells[column]) fails) }
-}
-
 spec fn is_required(lines: [Requirement], entry: Entry, column: Size, key: Str) -> Bool {
   any at, line in lines {
     entry.columns.requirements.get(at) == column
@@ -176,25 +170,4 @@ spec fn is_wished(lines: [Wish], entry: Entry, column: Size, key: Str) -> Bool {
 // Whether any line lists a value for the column.
 spec fn is_listed(plan: Brief, entry: Entry, column: Size, key: Str) -> Bool {
   is_required(plan.requirements, entry, column, key) or is_wished(plan.wishes, entry, column, key)
-}
-
-// Whether a wish can't tell two cells apart.
-spec fn are_alike(wish: Wish, one: Str, other: Str) -> Bool {
-  one == other
-    or (not one.is_empty()
-      and not other.is_empty()
-      and wish.goal is :label(tiers)
-      and (unicode.name_key(one) == unicode.name_key(other)
-        or not (goal.is_listed(tiers, unicode.name_key(one))
-          or goal.is_listed(tiers, unicode.name_key(other)))))
-}
-
-proof fn stand_alike(plan: Brief, a: Entry, b: Entry, at: Size) {
-  require at < plan.wishes.size
-  require are_alike(
-    plan.wishes[at],
-    candidates.cell_of(a.columns.wishes, at, a.cells),
-    candidates.cell_of(b.columns.wishes, at, b.cells),
-  )
-  claim if a.standing(plan, at) returns one and b.standing(plan, at) returns other { one == other }
 }
