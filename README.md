@@ -41,6 +41,39 @@ The report begins like this. In each "vs", the loser's figure comes first.
 It ends with the sites that aren't eligible, and what each one misses. The exit code is 0 for a
 report, 1 for a mistake in either file, and 2 for a wrong command line or a file that can't be read.
 
+## What it would take for one site to be unbeaten
+
+    tmp/main example/warehouse.wishes example/sites.csv --site "Mill Road"
+
+prints this in place of the report. If no site has that name, the exit code is 2.
+
+    Preference: zoning then (highway and size) then price
+
+    Layer 3
+      Mill Road: zoning M2, highway 2.1, size 55, price 1400000
+        loses to Depot Flats on highway (2.1 vs 0.8), size (55 vs 48)
+        trades with Quarry East: better on highway (2.1 vs 3.5); worse on size (55 vs 40)
+
+    Unbeaten if just one cell is set to
+      zoning: nothing will do
+      highway_miles: below 0.8
+      acres: above 32 and below 48
+      price: nothing will do
+      flood_zone: nothing will do
+
+An eligible site `loses to`, `trades with` or `ties with` each other site in Layer 1. Only the wishes
+that counted are named, so not a tied one, or one ranked below a priority that isn't a tie. An
+ineligible site is shown what it misses, and any wishes that can't judge its cells.
+
+Then each column that a `require` or a `wish` reads gets every figure or value that would put the
+site in Layer 1, with all else unchanged. For a site that's already there, that's the room that's
+left, such as the price at which to walk away. Values are those that the wishes file lists, and then
+`any unlisted value` if those would do. A blank is never offered. The column that names the sites,
+or one that's read both as figures and as values, says `not worked out`.
+
+A row that has just the header's names is still refused (see below), even if it got that way by an
+unlisted value or a figure that was offered.
+
 ## The wishes file
 
 Each wish is `wish NAME:` and then one of these.
@@ -136,8 +169,26 @@ and end where the report's lines are put together.
 - Reordering the rows never gets a file refused, and changes nothing in the report, not even which
   winner is named.
 
+**One site, with `--site`**
+
+- The row that's picked has the name that was asked for, and one is picked if any row has it.
+- A rival's line says `ties with` exactly for a tie, and `loses to` exactly for a loss. Its wishes
+  are just those that counted, once each. The site really is better on each "better" and worse on
+  each of the others, and a trade has some of both.
+- A figure is in an offered range exactly if, with it in the cell, the row is eligible, every wish
+  can judge it and none of the given rivals beats it. Text that isn't a figure never does. The
+  ranges are lowest first, and no two touch.
+- A listed value is offered exactly if the same goes for it, and the row wouldn't repeat the header.
+  Its other spellings are judged alike. So are all unlisted values, which are offered exactly if
+  they would do.
+- A column has an offer exactly if a line reads it, and it's `not worked out` in just the two cases
+  above.
+
 **Only tested**
 
+- Under `--site`: that the rivals given to those proofs are the right sites, that editing the file
+  gives the row that they're about, and that the order of the rows changes nothing. Also how a range
+  and its figures are worded, the order of the lines and wishes, and the `can't be judged` line.
 - That the wishes file is parsed into what it says, such as the order of an `over` list and how
   `and` and `then` group.
 - That names and values match whatever their case and the spaces around them, and a second header
@@ -151,6 +202,8 @@ and end where the report's lines are put together.
 Two tests compare the command with a separate, plain version, on its whole report, its lookalikes
 and which rows it refuses. They draw every kind of wish and requirement at random, with decimals,
 negative figures, steps and blanks, for up to 23 sites. A script runs files of up to 200,000.
+Two more compare `--site` with the plain version, and another puts figures and values in the cell and
+reruns, at and on either side of each end of a range.
 
 It isn't proved that the program never panics, and the proofs are about runs that don't. Indexes and
 arithmetic that the compiler can't prove safe are checked at run time, so a slip there would stop
@@ -159,3 +212,4 @@ the run with exit code 101 and not give a wrong answer.
 With five equal wishes and random figures, 10,000 sites take about a second, 30,000 up to ten, and
 100,000 about two minutes. The time grows with the number of tradeoffs in a layer, so even three
 wishes that pull against each other, such as size, distance and price, take 45 seconds for 100,000.
+`--site` adds a fraction of a second for 10,000 sites, or about one if a column lists 3,000 values.
