@@ -2,11 +2,12 @@
 
 ## Open questions
 
-- Should `--site` say when a cell would turn the site's row into a second header? It takes a row
-  whose other cells are all names of columns, as with a site called `Site` in `site,zoning`. Rule 8
-  outranks rule 10 there, so the rerun is refused. A listed value that would do this isn't offered.
-  But `any unlisted value` doesn't mention the exception, and nor does a range that holds a column's
-  name, such as `2024` (`2024.0` does work).
+- Should `--site` write its figures with the column's mark? It still gives plain decimals, as its
+  own ticket asks, so `at most 2350000` in a column of dollars means `$2350000` or `$2,350,000`.
+  Typed into the cell with no mark, that figure gets the file refused, by rule 13.
+- Should `is` overlook marks and commas? The ticket says that it still compares text, so
+  `price is not 1000` lets `$1,000` through, though not `1000`. Rule 12 is therefore taken to be
+  about the cells that are read only as figures, and not those that `is` reads or that name a site.
 
 ## Rules that must always hold
 
@@ -21,8 +22,12 @@
 8. A repeated header never appears in a report.
 9. A cell that resembles a listed value gets a warning, and the ranking is what it would be without.
 10. With a value that `--site` offers in that cell, a rerun has the site in Layer 1. With any other
-    value, a blank aside, it doesn't. That goes for every column that's worked out.
+    value, a blank aside, it doesn't. That goes for every column that's worked out. A figure is
+    taken to be written with its column's mark.
 11. Each loss, trade and tie that `--site` shows is real, and so is each "better" and "worse".
+12. If a file with marks or commas is ranked, it has the same layers and losses as it would without
+    them.
+13. Figures with different marks are never compared with each other, even by `--site`.
 
 ## Other rules
 
@@ -52,7 +57,14 @@
   nothing else. So in a file with one column, no site can have that column's name. A byte order mark
   before any of the names is overlooked, and so is one before the quote that begins such a row.
 - Numbers are exact, with up to 17 digits before the point and 20 after it. They may have an
-  exponent, but no commas, units or currency signs. Any other number is refused, and not rounded.
+  exponent, even beside a mark or commas, as in `$1.2E+06`. Any other number is refused, and not
+  rounded.
+- A column with mixed marks gets one error, after those for rows. It names the first figure that's
+  checked and the first that differs from it, and is on the line of the second.
+- Under `--site`, a wish can't judge a figure whose mark differs from the other sites' checked
+  figures. Making that site eligible would get the file refused, so only that cell can help.
+- A row that repeats the header is refused even if `--site` offered its cell, as part of a range or
+  as `any unlisted value`. A listed value that would do that isn't offered.
 - Both files are UTF-8, and the CSV is separated by commas. Control characters print as U+FFFD.
 - If the report can't be written in full, as on a full disk, the exit code is 101. If its reader
   goes away, it's 141.
