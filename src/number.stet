@@ -21,7 +21,7 @@ fn is_digits(text: Str) -> Bool {
 }
 
 // Returns whether the text begins with a minus sign, and what follows any sign.
-fn split_sign(text: Str) -> (Bool, Str) {
+pub fn split_sign(text: Str) -> (Bool, Str) {
   if text.strip_prefix("-") is some(rest) { (true, rest) } else { (false, text.trim_prefix("+")) }
 }
 
