@@ -8,6 +8,7 @@ import ./lookalike
 import ./number
 import ./preference { Profile, Standing }
 import ./ranking { Site }
+import ./spreadsheet
 
 part proofs/candidates
 
@@ -361,7 +362,7 @@ spec fn is_exclusion_of(plan: Brief, columns: Columns, row: [Text], site: Exclud
 spec fn has_figures(plan: Brief, columns: Columns, row: [Text]) -> Bool {
   every at, wish in plan.wishes {
     cell = cell_of(columns.wishes, at, row)
-    wish.goal is :label(_) or cell.is_empty() or number.parse(cell) returns _
+    wish.goal is :label(_) or cell.is_empty() or spreadsheet.parse(cell) returns _
   }
 }
 

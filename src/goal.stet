@@ -3,6 +3,7 @@ import unicode
 import ./number { Number }
 import ./preference { Standing }
 import ./preference as order
+import ./spreadsheet
 
 // "Around 40" is the span from 40 to 40, and "at least 40" runs from there to the largest number.
 pub data Span { low: Number, high: Number } where low <= high
@@ -162,7 +163,7 @@ pub fn Goal.standing(self, cell: Str) -> Standing {
 
   // A cell is refused only if it isn't a number, or if no tier has a place for it.
   claim if self is :figure(aim, step) {
-    if number.parse(cell) returns value {
+    if spreadsheet.parse(cell) returns value {
       succeeds and result == figure_standing(aim, step, value)
     } else {
       fails
@@ -176,7 +177,7 @@ pub fn Goal.standing(self, cell: Str) -> Standing {
   claim if succeeds and self is :label(tiers) { is_in_tier(tiers, unicode.name_key(cell), result) }
 
   match self {
-    :figure(aim, step) => figure_standing(aim, step, number.parse(cell))
+    :figure(aim, step) => figure_standing(aim, step, spreadsheet.parse(cell))
     :label(tiers) => {
       label = Label(cell)
       tiers.listed.find_where(tier => lists(tier, label)) else tiers.others else fail Unlisted {}
@@ -199,9 +200,9 @@ pub proof fn earlier_values_are_ahead(tiers: Tiers, a: Str, b: Str, a_tier: Size
 // in it.
 pub spec fn satisfies(cell: Str, condition: Condition) -> Bool {
   not cell.is_empty() and match condition {
-    :within(span) => number.parse(cell) returns value and span.low <= value <= span.high
-    :above(limit) => number.parse(cell) returns value and limit < value
-    :below(limit) => number.parse(cell) returns value and value < limit
+    :within(span) => spreadsheet.parse(cell) returns value and span.low <= value <= span.high
+    :above(limit) => spreadsheet.parse(cell) returns value and limit < value
+    :below(limit) => spreadsheet.parse(cell) returns value and value < limit
     :one_of(labels) => is_among(labels, unicode.name_key(cell))
     :none_of(labels) => not is_among(labels, unicode.name_key(cell))
   }
@@ -209,7 +210,7 @@ pub spec fn satisfies(cell: Str, condition: Condition) -> Bool {
 
 // Only a condition on a figure can find a cell unreadable.
 pub spec fn can_check(cell: Str, condition: Condition) -> Bool {
-  cell.is_empty() or condition is :one_of(_) | :none_of(_) or number.parse(cell) succeeds
+  cell.is_empty() or condition is :one_of(_) | :none_of(_) or spreadsheet.parse(cell) succeeds
 }
 
 // The figures that a condition is stated in.
@@ -247,7 +248,7 @@ pub fn Condition.is_met_by(self, cell: Str) -> Bool {
 
   if cell.is_empty() { return false }
   match self {
-    :within(_) | :above(_) | :below(_) => @allows(number.parse(cell))
+    :within(_) | :above(_) | :below(_) => @allows(spreadsheet.parse(cell))
     :one_of(labels) => lists(labels, Label(cell))
     :none_of(labels) => not lists(labels, Label(cell))
   }

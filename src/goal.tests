@@ -44,3 +44,9 @@ test "a blank cell isn't taken for a safe one" {
   expect cells.filter(cell => Condition.none_of([Label("AE")]).is_met_by(cell)) == ["X"]
   expect cells.filter(cell => Condition.one_of([Label("AE")]).is_met_by(cell)) == ["ae"]
 }
+
+test "`is` compares a formatted figure as text" {
+  cells = ["1000", "1,000", "$1000"]
+  expect cells.filter(cell => Condition.one_of([Label("1000")]).is_met_by(cell)) == ["1000"]
+  expect cells.filter(cell => Condition.one_of([Label("$1000")]).is_met_by(cell)) == ["$1000"]
+}

@@ -8,6 +8,7 @@ import ./preference { Preference, Profile, Standing, beats }
 import ./preference as order
 import ./ranges { covers }
 import ./ranking { Site }
+import ./spreadsheet
 
 part proofs/offers
 
@@ -327,13 +328,13 @@ pub proof fn the_right_figures_are_offered(
   claim if for_column(plan, entry, rivals, column) returns some(:figures(found))
       and entry.with_cell(column, cell) returns changed
       and is_unbeaten(plan, changed, rivals) returns is_in {
-    (if number.parse(cell) returns figure { is_in == covers(found.spans, figure) })
-      and if number.parse(cell) fails { not is_in }
+    (if spreadsheet.parse(cell) returns figure { is_in == covers(found.spans, figure) })
+      and if spreadsheet.parse(cell) fails { not is_in }
   }
 
   if for_column(plan, entry, rivals, column) returns some(:figures(_))
       and entry.with_cell(column, cell) returns changed {
-    if number.parse(cell) returns figure {
+    if spreadsheet.parse(cell) returns figure {
       asks_the_right_question(plan, entry, column, cell, changed, figure)
     }
   }

@@ -123,7 +123,7 @@ proof fn asks_the_right_question(
 ) {
   require entry.columns.wishes.size == plan.wishes.size
   require is_changed(entry, column, cell, changed), not cell.is_empty()
-  require number.parse(cell) returns parsed and parsed == figure
+  require spreadsheet.parse(cell) returns parsed and parsed == figure
   require not is_read(plan, entry, column, as_values: true)
   claim if changed.profile(plan) returns profile
       and question_for(plan, entry, column) returns asked {
