@@ -8,9 +8,9 @@ import ./lookalike
 import ./number
 import ./preference { Profile, Standing }
 import ./ranking { Site }
-import ./spreadsheet
+import ./spreadsheet { mark_of }
 
-part proofs/candidates
+part marks, proofs/candidates
 
 pub data Unmet { requirement: Text, cell: Text }
 pub data Excluded { name: Text, unmet: List<Unmet> }
@@ -498,6 +498,10 @@ fn screen(plan: Brief, columns: Columns, sheet: Sheet) -> Candidates {
 
       proof if problems.is_empty() { add_row(plan, columns, sheet.rows, at, earlier, found) }
     }
+  }
+
+  for column in 0..sheet.header.size {
+    if sheet.mixed_marks(plan, columns, column) is some(problem) { problems.push(problem) }
   }
 
   if not problems.is_empty() { fail BadSites { problems } }

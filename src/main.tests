@@ -875,3 +875,24 @@ test "a comma that isn't between thousands is a mistake" with scenarios {
     }
   })
 }
+
+test "euros among dollars, or a fraction among percentages, is a mistake" with scenarios {
+  (wishes, sites, mistake) = each(
+    (
+      "require acres at least 15\nwish price: lowest price blanks last\nprefer price\n",
+      "site,acres,price\nAsh,20,\"$1,000,000\"\nCedar,60,\"€900,000\"\n",
+      "price is `€900,000` here, but `$1,000,000` on line 2",
+    ),
+    (
+      "require slope at most 10\nwish size: highest acres\nprefer size\n",
+      "site,acres,slope\nAsh,20,12%\nBirch,30,0.08\n",
+      "slope is `0.08` here, but `12%` on line 2",
+    ),
+  )
+  with_tool(() => {
+    expect run_on(wishes, sites) == CommandResult {
+      exit_code: 1,
+      stderr: "unbeaten: standard input:3: {mistake}. Give all its figures the same mark, or none\n",
+    }
+  })
+}

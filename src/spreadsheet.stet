@@ -58,3 +58,8 @@ pub fn parse(cell: Str) -> Number {
   if not is_well_formatted(cell) { fail number.Problem.not_a_number }
   number.parse(unformatted(cell))
 }
+
+pub fn is_figure(cell: Str) -> Bool {
+  _ = parse(cell) catch number.Problem(_) { return false }
+  true
+}
