@@ -8,15 +8,21 @@ import ./lookalike
 import ./number
 import ./preference { Profile, Standing }
 import ./ranking { Site }
-import ./spreadsheet { mark_of }
+import ./spreadsheet { Mark, mark_of }
 
 part marks, proofs/candidates
 
 pub data Unmet { requirement: Text, cell: Text }
 pub data Excluded { name: Text, unmet: List<Unmet> }
 
-// One site's whole row, with what it takes to judge that again.
-pub data Entry { header: List<Label>, columns: Columns, cells: List<Text> }
+// One site's whole row, with what it takes to judge that again. `others_marks` has the mark of the
+// other sites' figures, for each wish.
+pub data Entry {
+  header: List<Label>,
+  columns: Columns,
+  cells: List<Text>,
+  others_marks: List<Mark?>,
+}
 
 // `excluded` is in order of name. `chosen` is the site that was asked for by name, if there is one.
 pub data Candidates {
@@ -522,9 +528,10 @@ fn invalid_csv(text: Str, plan: Brief, mistake: csv.ParseError) -> BadSites {
   one_problem(mistake.line, "{mistake.kind.message()}")
 }
 
-fn Sheet.entry(self, columns: Columns, name: Label) -> Entry? {
+fn Sheet.entry(self, plan: Brief, columns: Columns, name: Label) -> Entry? {
   row = try @rows.first_where(row => Label(row.cells[columns.name]).key == name.key)
-  Entry { header: @header, columns, cells: row.cells }
+  others_marks = columns.wishes.map(at => @others_mark(plan, columns, at, row.cells[columns.name]))
+  Entry { header: @header, columns, cells: row.cells, others_marks }
 }
 
 pub fn Entry.name(self) -> Str { @cells[@columns.name] }
@@ -549,6 +556,7 @@ pub fn Entry.standing(self, plan: Brief, wish: Size) -> Standing? {
   claim (result is not none) == can_judge(plan, @columns, @cells, wish)
   claim if result is some(standing) { stands_at(plan, @columns, @cells, wish, standing) }
 
+  if @has_odd_mark(plan, wish) { return none }
   standing_on(plan.wishes[wish], @wish_cell(wish)) catch BadCell(_) { return none }
 }
 
@@ -575,6 +583,10 @@ pub fn Entry.profile(self, plan: Brief) -> Profile? {
   claim if result is some(standings) {
     standings.size == plan.wishes.size
       and every at, standing in standings { stands_at(plan, @columns, @cells, at, standing) }
+  }
+
+  for wish in 0..plan.wishes.size {
+    if @has_odd_mark(plan, wish) { return none }
   }
 
   verdict = judge(plan, @columns, @cells) catch BadCell(_) { return none }
@@ -640,7 +652,7 @@ pub fn read(text: Str, plan: Brief, chosen_name: Text? = none) -> Candidates {
 
   var found = screen(plan, columns, sheet)
   found.warnings = sheet.warnings(plan, columns)
-  if chosen_name is some(name) { found.chosen = sheet.entry(columns, Label(name)) }
+  if chosen_name is some(name) { found.chosen = sheet.entry(plan, columns, Label(name)) }
   found
 }
 

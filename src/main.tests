@@ -896,3 +896,60 @@ test "euros among dollars, or a fraction among percentages, is a mistake" with s
     }
   })
 }
+
+test "--site shows cells as they're written, and offers plain figures" with scenarios {
+  wishes = "require slope at most 5 wish price: lowest price prefer price"
+  sites = "site,price,slope\nAsh,\"$1,400,000\",4.5%\nBirch,\"$1,250,000\",2%\n"
+  expected = """
+    Preference: price
+
+    Layer 2
+      Ash: price $1,400,000
+        loses to Birch on price ($1,400,000 vs $1,250,000)
+
+    Unbeaten if just one cell is set to
+      price: at most 1250000
+      slope: nothing will do
+
+    """
+  with_tool(() => {
+    expect run_for("Ash", wishes, sites) == CommandResult { stdout: expected }
+  })
+}
+
+const large_and_cheap =
+  "require acres at least 15 require zone is M1 wish price: lowest price blanks last prefer price"
+
+test "--site doesn't compare an ineligible site's euros with dollars" with scenarios {
+  sites = "site,acres,zone,price\nCedar,6,M1,\"€900,000\"\nAsh,20,M1,\"$1,000,000\"\n"
+  expected = """
+    Preference: price
+
+    Not eligible
+      Cedar misses acres at least 15 (has 6)
+        can't be judged on price (has €900,000)
+
+    Unbeaten if just one cell is set to
+      acres: nothing will do
+      zone: nothing will do
+      price: nothing will do
+
+    """
+  with_tool(() => {
+    expect run_for("Cedar", large_and_cheap, sites) == CommandResult { stdout: expected }
+
+    // Nor is a value offered that would bring the euros in.
+    expect offers_for("Cedar", large_and_cheap, sites.replace("6,M1", "16,R1"))[1]
+      == "zone: nothing will do"
+  })
+}
+
+test "a site's mark is held only against the others that are checked" with scenarios {
+  sites = "site,acres,zone,price\nAsh,7,M1,$1\nBirch,20,M1,\nCedar,6,M1,€9\n"
+  with_tool(() => {
+    expect offers_for("Cedar", large_and_cheap, sites)[0] == "acres: at least 15"
+
+    // A requirement checks Ash's price, but then it checks Cedar's too.
+    expect run_for("Cedar", "require price above 0 {large_and_cheap}", sites).exit_code == 1
+  })
+}

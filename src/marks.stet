@@ -60,3 +60,19 @@ fn Sheet.mixed_marks(self, plan: Brief, columns: Columns, column: Size) -> Probl
       + "line {first.line}. Give all its figures the same mark, or none",
   }
 }
+
+// The mark that the other sites hold one site's figure to, if any of theirs is checked.
+fn Sheet.others_mark(self, plan: Brief, columns: Columns, column: Size, name: Str) -> Mark? {
+  at = try @find_figure(plan, columns, column, row => row[columns.name] != name)
+  mark_of(@rows[at].cells[column])
+}
+
+// Whether a wish finds a figure that can't be compared with the other sites'. That's allowed only
+// while the site is ineligible.
+fn Entry.has_odd_mark(self, plan: Brief, wish: Size) -> Bool {
+  cell = @wish_cell(wish)
+  plan.wishes[wish].goal is :figure(_, _)
+    and not cell.is_empty()
+    and @others_marks[wish] is some(mark)
+    and mark_of(cell) != mark
+}
