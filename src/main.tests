@@ -3,6 +3,7 @@ import server/scenarios { CommandResult, run_command, start_command, write_file 
 import ./model
 import ./number
 import ./samples { Sampler }
+import ./spreadsheet
 
 const example_wishes: [u8] = embed "../example/warehouse.wishes"
 const example_sites: [u8] = embed "../example/sites.csv"
@@ -121,7 +122,7 @@ test "a reader that goes away ends the tool with 141" with scenarios {
 test "the whole report matches a plain model, in any order of rows" (seed: u32) with scenarios {
   var sampler = Sampler(seed)
   rules = sampler.rules()
-  var lots = sampler.lots().filter(lot => not model.is_refused(rules, lot))
+  var lots = sampler.sound_lots(rules)
   with_tool(() => {
     write_file("wishes", sampler.wishes_file(rules))
     result = run_command("wishes -", input: sampler.sites_file(lots))
@@ -163,6 +164,30 @@ test "the rows that are refused are those that the model refuses" (seed: u32) wi
     messages = result.stderr.lines()
     expect messages.size == expected.size
     for at, start in expected { expect messages[at].starts_with(start) }
+  })
+}
+
+test "the columns that are mixed are those that the model finds" (seed: u32) with scenarios {
+  var sampler = Sampler(seed)
+  rules = sampler.rules()
+  var lots = sampler.sound_lots(rules)
+  sampler.slip(rules, edit lots, may_mix: true)
+  var expected = List<Text>()
+  for column, name in samples.columns {
+    figures = model.checked_figures(rules, lots, column)
+    odd = figures.first_where(cell => cell.mark != figures[0].mark) else continue
+    expected.push("{name} is `{odd.written}` here, but `{figures[0].written}` on line")
+  }
+
+  with_tool(() => {
+    result = run_on(sampler.wishes_file(rules), sampler.sites_file(lots))
+    if expected.is_empty() {
+      expect result.stdout == model.report(rules, lots)
+    } else {
+      expect result.exit_code == 1 and result.stdout == ""
+      expect result.stderr.lines().size == expected.size
+      for mistake in expected { expect result.stderr.contains(mistake) }
+    }
   })
 }
 
@@ -339,7 +364,7 @@ test "the wishes that can't judge an ineligible site are listed as they're decla
 test "one site's rivals match a plain model, in any order of rows" (seed: u32) with scenarios {
   var sampler = Sampler(seed)
   rules = sampler.rules()
-  var lots = sampler.lots().filter(lot => not model.is_refused(rules, lot))
+  var lots = sampler.sound_lots(rules)
   with_tool(() => {
     wishes = sampler.wishes_file(rules)
     for lot in copy lots.first_items(3) {
@@ -607,7 +632,7 @@ test "a column that's read as figures and as values isn't worked out" with scena
 
 // A few lots, so that there's often something to offer.
 fn few_lots(edit sampler: Sampler, rules: model.Rules) -> List<model.Lot> {
-  copy sampler.lots().filter(lot => not model.is_refused(rules, lot)).first_items(7)
+  copy sampler.sound_lots(rules).first_items(7)
 }
 
 test "the offers match a plain model, in any order of rows and columns" (seed: u32) with scenarios {
@@ -674,7 +699,7 @@ fn cells_to_try(offer: Str, wishes: Str, column: Size, lots: [model.Lot]) -> Lis
   var figures: List<i128> = [-number.largest, number.largest]
   for word in offer.replace(",", "").words().map(word => Text(word))
       + lots.map(lot => lot.cells[column].written) {
-    figure = number.parse(word) catch number.Problem(_) { continue }
+    figure = spreadsheet.parse(word) catch number.Problem(_) { continue }
     figures += [figure - 1, figure, figure + 1]
   }
 
@@ -694,9 +719,10 @@ test "a rerun has the site in Layer 1 exactly if the cell was offered" (seed: u3
     for line in offers_for(site.name, wishes, sampler.sites_file(lots)) {
       (name, some(offer)) = line.cut_text(": ") else panic("each line names a column")
       column = samples.columns.find(name) else panic("it's one of the sample's")
+      mark = model.checked_figures(rules, lots[1..], column).first()?.mark else ""
       for (cell, is_offered) in cells_to_try(offer, wishes, column, lots) {
         var changed = copy lots
-        changed[0].cells[column].written = cell
+        changed[0].cells[column].written = samples.marked(cell, mark)
         (top, _) = run_on(wishes, sampler.sites_file(changed)).stdout.cut_text("\nLayer 2")
         expect (cell, top.contains("\n  {site.name}: ")) == (cell, is_offered)
       }

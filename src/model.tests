@@ -6,8 +6,8 @@
 // A label is in capitals.
 pub type Value = blank | figure(Int) | label(Text)
 
-// `written` is how the file spells the value.
-pub data Cell { value: Value, written: Text }
+// `written` is how the file spells the value, and `mark` is any `$`, `€`, `£` or `%` in that.
+pub data Cell { value: Value, written: Text, mark: Text = "" }
 pub data Lot { name: Text, cells: List<Cell> }
 
 pub type Check =
@@ -224,6 +224,7 @@ fn rivalry(tree: Tree, lot: Lot, rival: Lot) -> Text {
 fn is_unbeaten(rules: Rules, lot: Lot, others: [Lot]) -> Bool {
   missed(rules, lot).is_empty()
     and not is_refused(rules, lot)
+    and not rules.wishes.any(wish => has_odd_mark(rules, wish, lot, others))
     and others.all(
       other => not missed(rules, other).is_empty() or wins_by(rules.tree, other, lot).is_empty()
     )
@@ -247,7 +248,10 @@ pub fn one_site(rules: Rules, lots: [Lot], lot: Lot) -> Text {
   }
 
   unjudged = rules.wishes
-    .filter(wish => not can_judge(wish, lot.cells[wish.column].value))
+    .filter(
+      wish => not can_judge(wish, lot.cells[wish.column].value)
+        or has_odd_mark(rules, wish, lot, lots)
+    )
     .map(wish => "{wish.name} (has {cell(wish.column, lot)})")
   if not unjudged.is_empty() { text += "    can't be judged on {unjudged.join(", ")}\n" }
   text
@@ -269,6 +273,28 @@ fn can_judge(wish: Wish, value: Value) -> Bool {
 pub fn is_refused(rules: Rules, lot: Lot) -> Bool {
   missed(rules, lot).is_empty()
     and rules.wishes.any(wish => not can_judge(wish, lot.cells[wish.column].value))
+}
+
+// The figures in a column that a requirement reads, or that a wish reads of an eligible site.
+pub fn checked_figures(rules: Rules, lots: [Lot], column: Size) -> List<Cell> {
+  lots
+    .filter(
+      lot => rules.requirements.any(each => each.column == column)
+        or (missed(rules, lot).is_empty() and rules.wishes.any(wish => wish.column == column))
+    )
+    .map(lot => lot.cells[column])
+    .filter(cell => cell.value is :figure(_))
+}
+
+pub fn is_mixed(rules: Rules, lots: [Lot], column: Size) -> Bool {
+  Set.of(checked_figures(rules, lots, column).map(cell => cell.mark)).size > 1
+}
+
+// Whether a wish would find a figure whose mark isn't that of another site's.
+fn has_odd_mark(rules: Rules, wish: Wish, lot: Lot, lots: [Lot]) -> Bool {
+  own = lot.cells[wish.column]
+  own.value is :figure(_)
+    and checked_figures(rules, lots, wish.column).any(other => other.mark != own.mark)
 }
 
 // The words of a text in capitals, with one space before and after each.
@@ -295,9 +321,11 @@ pub fn is_read(rules: Rules, column: Size) -> Bool {
 }
 
 fn would_do(rules: Rules, lots: [Lot], lot: Lot, column: Size, value: Value) -> Bool {
+  others = lots.filter(other => other != lot)
   var changed = lot
   changed.cells[column].value = value
-  is_unbeaten(rules, changed, lots.filter(other => other != lot))
+  changed.cells[column].mark = checked_figures(rules, others, column).first()?.mark else ""
+  is_unbeaten(rules, changed, others)
 }
 
 fn either(choices: [Text]) -> Text {

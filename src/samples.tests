@@ -5,6 +5,7 @@ import ./model { Cell, Check, Kind, Lot, Requirement, Rules, Tree, Wish }
 // The first three columns hold figures, and the others hold labels.
 pub const columns: List<Text> = ["miles", "acres", "price", "zone", "soil"]
 pub const labels: List<Text> = ["M2", "M1", "M1/M2", "4", "4.0"]
+pub const marks: List<Text> = ["", "$", "€", "£", "%"]
 
 pub fn has_figures(column: Size) -> Bool { column < 3 }
 
@@ -14,6 +15,7 @@ pub type Sampler {
   rng: random.Rng,
   pub readonly power: Int,
   has_identify: Bool,
+  column_marks: List<Text>,
   is_coarse: Bool = false,
 }
 
@@ -21,7 +23,8 @@ pub fn Sampler.new(seed: u32) -> Sampler {
   var rng = random.new(seed)
   power = [-20, -2, -1, -1, 0, 3, 15][rng.below(7)]
   has_identify = rng.below(2) == 0
-  Sampler { rng, power, has_identify }
+  column_marks = List.filled_by(columns.size, _ => marks[rng.below(2) * rng.below(marks.size)])
+  Sampler { rng, power, has_identify, column_marks }
 }
 
 // Draws only what `model.offered_figures` can work out. Every count is small and even, so that the
@@ -50,6 +53,26 @@ fn Sampler.figure(edit self, count: Int) -> Text {
   point = digits.size - places
   fraction = "{digits[point..]}{"0".repeat(@rng.below(2))}"
   "{sign}{digits[..point]}{if fraction.is_empty() { "" } else { "." }}{fraction}"
+}
+
+// Puts a mark on a number.
+pub fn marked(number: Str, mark: Str) -> Text {
+  if mark == "%" { return "{number}%" }
+  start = Int(number[0] is '+' | '-')
+  "{number[..start]}{mark}{number[start..]}"
+}
+
+fn with_commas(number: Str) -> Text {
+  start = Int(number[0] is '+' | '-')
+  end = number.bytes.skip(start, ascii_set("0123456789"))
+  whole = number[start..end].to_int() else panic("a sample has digits before its point")
+  "{number[..start]}{whole.with_commas()}{number[end..]}"
+}
+
+fn Sampler.figure_cell(edit self, count: Int, mark: Str) -> Cell {
+  number = @figure(count)
+  written = marked(if @one_in(2) { with_commas(number) } else { number }, mark)
+  Cell { value: :figure(count), written, mark }
 }
 
 fn Sampler.any_case(edit self, word: Str) -> Text {
@@ -149,11 +172,7 @@ pub fn Sampler.rules(edit self) -> Rules {
 
 fn Sampler.cell(edit self, column: Size) -> Cell {
   if @one_in(8) { return Cell { value: :blank, written: "" } }
-  if has_figures(column) {
-    count = @count()
-    return Cell { value: :figure(count), written: @figure(count) }
-  }
-
+  if has_figures(column) { return @figure_cell(@count(), copy @column_marks[column]) }
   label = labels[@rng.below(labels.size)]
   Cell { value: :label(label), written: @any_case(label) }
 }
@@ -163,6 +182,26 @@ pub fn Sampler.lots(edit self) -> List<Lot> {
     name: "{@any_case("lot")} {number}",
     cells: List.filled_by(columns.size, column => @cell(column)),
   })
+}
+
+// Gives each of a few figures any mark, unless that would get the file refused and `may_mix` is
+// false.
+pub fn Sampler.slip(edit self, rules: Rules, edit lots: List<Lot>, may_mix: Bool) {
+  for _ in 0..lots.size {
+    at = @rng.below(lots.size)
+    column = @rng.below(columns.size)
+    before = copy lots[at].cells[column]
+    :figure(count) = before.value else continue
+    lots[at].cells[column] = @figure_cell(count, marks[@rng.below(marks.size)])
+    if not may_mix and model.is_mixed(rules, lots, column) { lots[at].cells[column] = before }
+  }
+}
+
+// Lots that will be ranked, though some may have odd marks in cells that aren't checked.
+pub fn Sampler.sound_lots(edit self, rules: Rules) -> List<Lot> {
+  var lots = @lots().filter(lot => not model.is_refused(rules, lot))
+  @slip(rules, edit lots, may_mix: false)
+  lots
 }
 
 pub fn Sampler.shuffle(edit self, edit lots: List<Lot>) { @rng.shuffle(edit lots) }
@@ -195,6 +234,7 @@ pub fn Sampler.sites_file(edit self, lots: [Lot]) -> Text {
   var text = ""
   for row in rows {
     cells = order.map(at => match @rng.below(6) {
+      _ if row[at].has(',') => "\"{row[at]}\""
       0 => " {row[at]} "
       1 => "\"{row[at]}\""
       else => row[at]
