@@ -30,6 +30,20 @@ awk 'BEGIN { print "site,x"; for (i = 0; i < 100000; i++) print i "," i % 3 }' >
 awk '/^Not eligible/ { aside = 1 } /^  [0-9]/ { print $1 + 0, aside + 0 }' out | sort -n > found
 awk 'BEGIN { for (i = 0; i < 100000; i++) print i, (i % 3 == 0) }' | cmp - found
 
+# Marks and commas change nothing but how the cells are shown, and one slip in the last row is found.
+printf 'require y at most 90\nwish x: lowest x\nwish y: lowest y\nprefer x then y\n' > wishes
+awk 'BEGIN {
+  print "site,x,y"
+  for (i = 0; i < 200000; i++) printf "%d,\"$%d,%03d\",%d%%\n", i, 1 + i % 997, i % 991, i % 100
+}' > sites
+sed -E 's/"\$([0-9]+),([0-9]+)"/\1\2/; s/%//' sites > plain
+"$PROGRAM" wishes sites > out
+"$PROGRAM" wishes plain > expected
+sed -E 's/\$([0-9]+),/\1/g; s/%//g' out | cmp - expected
+echo 'Slip,$1,0.08' >> sites
+if "$PROGRAM" wishes sites 2> err; then exit 1; fi
+grep -qF 'sites:200002: y is `0.08` here, but `0%` on line 2' err
+
 # Each lookalike gets one warning, however many there are.
 printf 'require zone is not AE\nwish x: lowest x\nprefer x\n' > wishes
 awk 'BEGIN { print "site,x,zone\nA,0,AE"; for (i = 0; i < 100000; i++) print i ",0,AE/" i % 50000 }' > sites
