@@ -51,6 +51,9 @@ fn Sheet.find_figure(
 
 // A column gets one problem at most, since the first figure may be the slip and all the rest right.
 fn Sheet.mixed_marks(self, plan: Brief, columns: Columns, column: Size) -> Problem? {
+  // This is only for speed. It saves checking the requirements again in a column with no marks.
+  _ = try @find_figure(plan, columns, column, row => mark_of(row[column]) is not :unmarked)
+
   first = @rows[try @find_figure(plan, columns, column, _ => true)]
   mark = mark_of(first.cells[column])
   odd = @rows[try @find_figure(plan, columns, column, row => mark_of(row[column]) != mark)]
