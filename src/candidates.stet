@@ -455,7 +455,8 @@ spec fn is_by_name(sites: [Excluded]) -> Bool {
 
 fn screen(plan: Brief, columns: Columns, sheet: Sheet) -> Candidates {
   proved require columns.wishes.size == plan.wishes.size
-  claim succeeds == are_sound(plan, columns, sheet, sheet.rows.size)
+  claim succeeds
+    == (are_sound(plan, columns, sheet, sheet.rows.size) and marks_agree(plan, columns, sheet))
   claim if succeeds { accounts_for(plan, columns, sheet.rows, result) }
   claim if succeeds { is_by_name(result.excluded) }
 
@@ -506,10 +507,7 @@ fn screen(plan: Brief, columns: Columns, sheet: Sheet) -> Candidates {
     }
   }
 
-  for column in 0..sheet.header.size {
-    if sheet.mixed_marks(plan, columns, column) is some(problem) { problems.push(problem) }
-  }
-
+  problems.extend(sheet.mixed_columns(plan, columns))
   if not problems.is_empty() { fail BadSites { problems } }
   found.excluded.sort_by(site => site.name[..])
   found
@@ -529,6 +527,14 @@ fn invalid_csv(text: Str, plan: Brief, mistake: csv.ParseError) -> BadSites {
 }
 
 fn Sheet.entry(self, plan: Brief, columns: Columns, name: Label) -> Entry? {
+  claim if result is some(entry) {
+    entry.header == @header and entry.columns == columns and any row in @rows {
+      row.cells == entry.cells and name_key_of(columns, row) == name.key
+    }
+  } else {
+    every row in @rows { name_key_of(columns, row) != name.key }
+  }
+
   row = try @rows.first_where(row => Label(row.cells[columns.name]).key == name.key)
   others_marks = columns.wishes.map(at => @others_mark(plan, columns, at, row.cells[columns.name]))
   Entry { header: @header, columns, cells: row.cells, others_marks }
@@ -540,8 +546,10 @@ pub fn Entry.name(self) -> Str { @cells[@columns.name] }
 pub fn Entry.wish_cell(self, wish: Size) -> Str { @cells[@columns.wishes[wish]] }
 
 // Whether a wish can judge a row's cell, given the wish's position.
-pub spec fn can_judge(plan: Brief, columns: Columns, row: [Text], at: Int) -> Bool {
-  plan.wishes.get(at) is some(wish) and standing_on(wish, cell_of(columns.wishes, at, row)) succeeds
+pub spec fn can_judge(plan: Brief, entry: Entry, at: Int) -> Bool {
+  plan.wishes.get(at) is some(wish)
+    and standing_on(wish, cell_of(entry.columns.wishes, at, entry.cells)) succeeds
+    and not is_odd(plan, entry, at)
 }
 
 // Whether it can, and gives the cell this standing.
@@ -553,7 +561,7 @@ pub spec fn stands_at(plan: Brief, columns: Columns, row: [Text], at: Int, stand
 
 // This is none if the wish can't judge the site's cell.
 pub fn Entry.standing(self, plan: Brief, wish: Size) -> Standing? {
-  claim (result is not none) == can_judge(plan, @columns, @cells, wish)
+  claim (result is not none) == can_judge(plan, self, wish)
   claim if result is some(standing) { stands_at(plan, @columns, @cells, wish, standing) }
 
   if @has_odd_mark(plan, wish) { return none }
@@ -578,7 +586,9 @@ pub fn Entry.with_cell(self, column: Size, cell: Str) -> Entry {
 pub fn Entry.profile(self, plan: Brief) -> Profile? {
   require @columns.wishes.size == plan.wishes.size
   claim (result is not none)
-    == (is_eligible(plan, @columns, @cells) and is_readable(plan, @columns, @cells))
+    == (is_eligible(plan, @columns, @cells)
+      and is_readable(plan, @columns, @cells)
+      and every at in 0..plan.wishes.size { not is_odd(plan, self, at) })
   claim if result is not none { has_figures(plan, @columns, @cells) }
   claim if result is some(standings) {
     standings.size == plan.wishes.size
@@ -600,11 +610,12 @@ pub fn Entry.repeats_header(self) -> Bool {
 }
 
 pub fn read(text: Str, plan: Brief, chosen_name: Text? = none) -> Candidates {
-  // Valid CSV is refused only for a missing or repeated column, or an unsound row.
+  // Valid CSV is refused only for a missing or repeated column, an unsound row or mixed marks.
   claim succeeds
     == (read_sheet(text) returns sheet
       and find_columns(sheet.header, plan) returns columns
-      and are_sound(plan, columns, sheet, sheet.rows.size))
+      and are_sound(plan, columns, sheet, sheet.rows.size)
+      and marks_agree(plan, columns, sheet))
   claim if succeeds {
     is_by_name(result.excluded) and ranking.have_own_names(result.eligible)
   }

@@ -1,7 +1,52 @@
 // The figures in a column must all have the same mark, since one that differs is probably a slip.
 part of candidates
 
+spec fn requires_figure(plan: Brief, columns: Columns, column: Int) -> Bool {
+  any at, requirement in plan.requirements {
+    columns.requirements.get(at) == column
+      and requirement.condition is :within(_) | :above(_) | :below(_)
+  }
+}
+
+spec fn wishes_for_figure(plan: Brief, columns: Columns, column: Int) -> Bool {
+  any at, wish in plan.wishes {
+    columns.wishes.get(at) == column and wish.goal is :figure(_, _)
+  }
+}
+
+// Whether a row has a figure in a column that's read as one. An ineligible site's wishes don't
+// count.
+spec fn is_checked(plan: Brief, columns: Columns, row: [Text], column: Int) -> Bool {
+  row.get(column) is some(cell)
+    and spreadsheet.parse(cell) succeeds
+    and (requires_figure(plan, columns, column)
+      or (wishes_for_figure(plan, columns, column) and is_eligible(plan, columns, row)))
+}
+
+spec fn mark_at(row: [Text], column: Int) -> Mark { mark_of(row.get(column) else "") }
+
+spec fn has_one_mark(plan: Brief, columns: Columns, rows: [Row], column: Int) -> Bool {
+  every a in rows {
+    every b in rows {
+      if is_checked(plan, columns, a.cells, column) and is_checked(plan, columns, b.cells, column) {
+        mark_at(a.cells, column) == mark_at(b.cells, column)
+      }
+    }
+  }
+}
+
+spec fn marks_agree(plan: Brief, columns: Columns, sheet: Sheet) -> Bool {
+  opaque
+  every column in 0..sheet.header.size { has_one_mark(plan, columns, sheet.rows, column) }
+}
+
+spec fn is_complete(sheet: Sheet) -> Bool {
+  every row in sheet.rows { row.cells.size == sheet.header.size }
+}
+
 fn is_required_figure(plan: Brief, columns: Columns, column: Size) -> Bool {
+  claim result == requires_figure(plan, columns, column)
+
   for at, requirement in plan.requirements {
     if columns.requirements[at] == column
         and requirement.condition is not :one_of(_) | :none_of(_) {
@@ -13,6 +58,8 @@ fn is_required_figure(plan: Brief, columns: Columns, column: Size) -> Bool {
 }
 
 fn is_wished_figure(plan: Brief, columns: Columns, column: Size) -> Bool {
+  claim result == wishes_for_figure(plan, columns, column)
+
   for at, wish in plan.wishes {
     if columns.wishes[at] == column and wish.goal is :figure(_, _) { return true }
   }
@@ -21,9 +68,11 @@ fn is_wished_figure(plan: Brief, columns: Columns, column: Size) -> Bool {
 }
 
 fn meets_all(plan: Brief, columns: Columns, row: [Text]) -> Bool {
+  claim result == is_eligible(plan, columns, row)
+
   for at, requirement in plan.requirements {
-    is_met = meets(requirement, row[columns.requirements[at]]) catch BadCell(_) { false }
-    if not is_met { return false }
+    is_passed = meets(requirement, row[columns.requirements[at]]) catch BadCell(_) { false }
+    if not is_passed { return false }
   }
 
   true
@@ -51,6 +100,10 @@ fn Sheet.find_figure(
 
 // A column gets one problem at most, since the first figure may be the slip and all the rest right.
 fn Sheet.mixed_marks(self, plan: Brief, columns: Columns, column: Size) -> Problem? {
+  claim if is_complete(self) {
+    (result is none) == has_one_mark(plan, columns, @rows, column)
+  }
+
   // This is only for speed. It saves checking the requirements again in a column with no marks.
   _ = try @find_figure(plan, columns, column, row => mark_of(row[column]) is not :unmarked)
 
@@ -64,6 +117,17 @@ fn Sheet.mixed_marks(self, plan: Brief, columns: Columns, column: Size) -> Probl
   }
 }
 
+fn Sheet.mixed_columns(self, plan: Brief, columns: Columns) -> List<Problem> {
+  claim if is_complete(self) { result.is_empty() == marks_agree(plan, columns, self) }
+
+  var problems = List<Problem>()
+  for column in 0..@header.size {
+    if @mixed_marks(plan, columns, column) is some(problem) { problems.push(problem) }
+  }
+
+  problems
+}
+
 // The mark that the other sites hold one site's figure to, if any of theirs is checked.
 fn Sheet.others_mark(self, plan: Brief, columns: Columns, column: Size, name: Str) -> Mark? {
   at = try @find_figure(plan, columns, column, row => row[columns.name] != name)
@@ -72,7 +136,18 @@ fn Sheet.others_mark(self, plan: Brief, columns: Columns, column: Size, name: St
 
 // Whether a wish finds a figure that can't be compared with the other sites'. That's allowed only
 // while the site is ineligible.
+pub spec fn is_odd(plan: Brief, entry: Entry, at: Int) -> Bool {
+  cell = cell_of(entry.columns.wishes, at, entry.cells)
+  plan.wishes.get(at) is some(wish)
+    and wish.goal is :figure(_, _)
+    and not cell.is_empty()
+    and entry.others_marks.get(at) is some(some(mark))
+    and mark_of(cell) != mark
+}
+
 fn Entry.has_odd_mark(self, plan: Brief, wish: Size) -> Bool {
+  claim result == is_odd(plan, self, wish)
+
   cell = @wish_cell(wish)
   plan.wishes[wish].goal is :figure(_, _)
     and not cell.is_empty()

@@ -316,7 +316,8 @@ pub fn for_column(plan: Brief, entry: Entry, rivals: [Site], column: Size) -> Of
   :figures(figures(plan.preference, question, rivals))
 }
 
-// A cell that isn't blank leaves the site unbeaten exactly if it's a figure in an offered range.
+// A cell that isn't blank leaves the site unbeaten exactly if it's a figure in an offered range,
+// and no wish would compare it with figures of another mark.
 pub proof fn the_right_figures_are_offered(
   plan: Brief,
   entry: Entry,
@@ -328,8 +329,9 @@ pub proof fn the_right_figures_are_offered(
   claim if for_column(plan, entry, rivals, column) returns some(:figures(found))
       and entry.with_cell(column, cell) returns changed
       and is_unbeaten(plan, changed, rivals) returns is_in {
-    (if spreadsheet.parse(cell) returns figure { is_in == covers(found.spans, figure) })
-      and if spreadsheet.parse(cell) fails { not is_in }
+    (if spreadsheet.parse(cell) returns figure {
+      is_in == (covers(found.spans, figure) and fits_marks(plan, changed, column))
+    }) and if spreadsheet.parse(cell) fails { not is_in }
   }
 
   if for_column(plan, entry, rivals, column) returns some(:figures(_))
@@ -381,8 +383,7 @@ pub proof fn like_values_fare_alike(
     prove every at in 0..plan.wishes.size { a.standing(plan, at) == b.standing(plan, at) }
 
     prove every at in 0..plan.wishes.size {
-      candidates.can_judge(plan, a.columns, a.cells, at)
-        == candidates.can_judge(plan, b.columns, b.cells, at)
+      candidates.can_judge(plan, a, at) == candidates.can_judge(plan, b, at)
     }
 
     // So the rivals see no difference.

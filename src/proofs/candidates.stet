@@ -131,4 +131,5 @@ proof fn stays_sound(plan: Brief, columns: Columns, a: Sheet, b: Sheet) {
   require a.header == b.header, are_among(b.rows, a.rows)
   require is_permutation(a.rows.map(row => row.cells), b.rows.map(row => row.cells))
   claim if are_sound(plan, columns, a, a.rows.size) { are_sound(plan, columns, b, b.rows.size) }
+  claim if marks_agree(plan, columns, a) { marks_agree(plan, columns, b) }
 }

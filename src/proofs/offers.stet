@@ -70,10 +70,17 @@ spec fn varies(plan: Brief, entry: Entry, column: Size, at: Int) -> Bool {
     and wish.goal is :figure(_, _)
 }
 
+// Whether each wish on the column can compare the site's figure with the other sites'.
+spec fn fits_marks(plan: Brief, entry: Entry, column: Size) -> Bool {
+  every at in 0..plan.wishes.size {
+    not (varies(plan, entry, column, at) and candidates.is_odd(plan, entry, at))
+  }
+}
+
 spec fn is_otherwise_ranked(plan: Brief, entry: Entry, column: Size) -> Bool {
   (every at in 0..plan.requirements.size { is_met_elsewhere(plan, entry, column, at) })
     and every at in 0..plan.wishes.size {
-      varies(plan, entry, column, at) or candidates.can_judge(plan, entry.columns, entry.cells, at)
+      varies(plan, entry, column, at) or candidates.can_judge(plan, entry, at)
     }
 }
 
@@ -106,6 +113,7 @@ spec fn has_positions(plan: Brief, entry: Entry, column: Size, positions: [Posit
 
 spec fn is_changed(entry: Entry, column: Size, cell: Str, changed: Entry) -> Bool {
   changed.columns == entry.columns
+    and changed.others_marks == entry.others_marks
     and changed.cells.size == entry.cells.size
     and column < entry.cells.size
     and changed.cells[column] == cell
@@ -127,7 +135,10 @@ proof fn asks_the_right_question(
   require not is_read(plan, entry, column, as_values: true)
   claim if changed.profile(plan) returns profile
       and question_for(plan, entry, column) returns asked {
-    (profile is not none) == (asked is some(question) and all_allow(question.conditions, figure))
+    (profile is not none)
+      == (asked is some(question)
+        and all_allow(question.conditions, figure)
+        and fits_marks(plan, changed, column))
   }
 
   claim if changed.profile(plan) returns some(standings)
@@ -145,9 +156,12 @@ proof fn asks_the_right_question(
   }
 
   prove every at in 0..plan.wishes.size {
-    candidates.can_judge(plan, changed.columns, changed.cells, at)
-      == (varies(plan, entry, column, at)
-        or candidates.can_judge(plan, entry.columns, entry.cells, at))
+    candidates.can_judge(plan, changed, at)
+      == if varies(plan, entry, column, at) {
+        not candidates.is_odd(plan, changed, at)
+      } else {
+        candidates.can_judge(plan, entry, at)
+      }
   }
 }
 
