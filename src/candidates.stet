@@ -337,6 +337,7 @@ spec fn is_site_of(plan: Brief, columns: Columns, row: [Text], site: Site) -> Bo
   site.name == name_of(columns, row)
     and site.cells.size == plan.wishes.size
     and site.standings.size == plan.wishes.size
+    and has_figures(plan, columns, row)
     and every at, wish in plan.wishes {
       site.cells[at] == cell_of(columns.wishes, at, row)
         and standing_on(wish, site.cells[at]) returns standing
@@ -535,6 +536,8 @@ fn Sheet.entry(self, plan: Brief, columns: Columns, name: Label) -> Entry? {
     every row in @rows { name_key_of(columns, row) != name.key }
   }
 
+  claim if is_complete(self) and result is some(entry) { has_others_marks(plan, @rows, entry) }
+
   row = try @rows.first_where(row => Label(row.cells[columns.name]).key == name.key)
   others_marks = columns.wishes.map(at => @others_mark(plan, columns, at, row.cells[columns.name]))
   Entry { header: @header, columns, cells: row.cells, others_marks }
@@ -638,6 +641,13 @@ pub fn read(text: Str, plan: Brief, chosen_name: Text? = none) -> Candidates {
     } else {
       every row in sheet.rows { name_key_of(columns, row) != unicode.name_key(name) }
     }
+  }
+
+  claim if succeeds
+      and read_sheet(text) returns sheet
+      and chosen_name is not none
+      and result.chosen is some(entry) {
+    has_others_marks(plan, sheet.rows, entry)
   }
 
   // No lookalike goes unmentioned, whether its site is eligible or not.

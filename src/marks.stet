@@ -128,8 +128,40 @@ fn Sheet.mixed_columns(self, plan: Brief, columns: Columns) -> List<Problem> {
   problems
 }
 
+spec fn is_others_mark(
+  plan: Brief,
+  columns: Columns,
+  rows: [Row],
+  column: Int,
+  name: Str,
+  mark: Mark?,
+) -> Bool {
+  if mark is some(found) {
+    any row in rows {
+      name_of(columns, row.cells) != name
+        and is_checked(plan, columns, row.cells, column)
+        and mark_at(row.cells, column) == found
+    }
+  } else {
+    every row in rows {
+      name_of(columns, row.cells) == name or not is_checked(plan, columns, row.cells, column)
+    }
+  }
+}
+
+spec fn has_others_marks(plan: Brief, rows: [Row], entry: Entry) -> Bool {
+  opaque
+  name = name_of(entry.columns, entry.cells)
+  entry.others_marks.size == entry.columns.wishes.size
+    and every at, column in entry.columns.wishes {
+      is_others_mark(plan, entry.columns, rows, column, name, entry.others_marks[at])
+    }
+}
+
 // The mark that the other sites hold one site's figure to, if any of theirs is checked.
 fn Sheet.others_mark(self, plan: Brief, columns: Columns, column: Size, name: Str) -> Mark? {
+  claim if is_complete(self) { is_others_mark(plan, columns, @rows, column, name, result) }
+
   at = try @find_figure(plan, columns, column, row => row[columns.name] != name)
   mark_of(@rows[at].cells[column])
 }
@@ -153,4 +185,77 @@ fn Entry.has_odd_mark(self, plan: Brief, wish: Size) -> Bool {
     and not cell.is_empty()
     and @others_marks[wish] is some(mark)
     and mark_of(cell) != mark
+}
+
+// Whether a wish, given its position, would read a cell as a figure.
+spec fn has_figure_for(plan: Brief, at: Int, cell: Str) -> Bool {
+  plan.wishes.get(at) is some(wish) and wish.goal is :figure(_, _) and not cell.is_empty()
+}
+
+// Whether it would find different marks on a cell and on a rival's.
+spec fn would_mix(plan: Brief, at: Int, cell: Str, rival: Site) -> Bool {
+  has_figure_for(plan, at, cell)
+    and has_figure_for(plan, at, rival.cells.get(at) else "")
+    and mark_of(cell) != mark_at(rival.cells, at)
+}
+
+// No wish finds different marks on any two of the sites that are ranked.
+pub proof fn marks_are_never_mixed(
+  plan: Brief,
+  text: Str,
+  name: Text?,
+  a: Site,
+  b: Site,
+  at: Size,
+) {
+  claim if read(text, plan, name) returns found
+      and found.eligible.has(a)
+      and found.eligible.has(b) {
+    not would_mix(plan, at, a.cells.get(at) else "", b)
+  }
+
+  if read(text, plan, name) returns found
+      and found.eligible.has(a)
+      and found.eligible.has(b)
+      and read_sheet(text) returns sheet
+      and find_columns(sheet.header, plan) returns columns
+      and columns.wishes.get(at) is some(column) {
+    comes_from_checked_row(plan, columns, sheet.rows, found, a, at, column)
+    comes_from_checked_row(plan, columns, sheet.rows, found, b, at, column)
+    column_agrees(plan, columns, sheet, column)
+  }
+}
+
+// Nor can it judge the chosen site by a figure whose mark isn't a rival's, whatever the cells are
+// changed to.
+pub proof fn rivals_marks_are_never_mixed(
+  plan: Brief,
+  text: Str,
+  name: Text,
+  cells: List<Text>,
+  rival: Site,
+  at: Size,
+) {
+  claim if read(text, plan, name) returns found
+      and found.chosen is some(entry)
+      and found.eligible.has(rival)
+      and rival.name != name_of(entry.columns, entry.cells)
+      and can_judge(plan, Entry { ..entry, cells }, at) {
+    not would_mix(plan, at, cell_of(entry.columns.wishes, at, cells), rival)
+  }
+
+  if read(text, plan, name) returns found
+      and found.chosen is some(entry)
+      and found.eligible.has(rival)
+      and read_sheet(text) returns sheet
+      and find_columns(sheet.header, plan) returns columns
+      and columns.wishes.get(at) is some(column) {
+    comes_from_checked_row(plan, columns, sheet.rows, found, rival, at, column)
+    column_agrees(plan, columns, sheet, column)
+    others_mark_is_everyones(plan, sheet.rows, entry, at, column)
+    prove if rival.name != name_of(columns, entry.cells)
+        and has_figure_for(plan, at, rival.cells.get(at) else "") {
+      entry.others_marks.get(at) is some(some(mark)) and mark == mark_at(rival.cells, at)
+    }
+  }
 }

@@ -133,3 +133,63 @@ proof fn stays_sound(plan: Brief, columns: Columns, a: Sheet, b: Sheet) {
   claim if are_sound(plan, columns, a, a.rows.size) { are_sound(plan, columns, b, b.rows.size) }
   claim if marks_agree(plan, columns, a) { marks_agree(plan, columns, b) }
 }
+
+// Each figure that a site is ranked by comes from a cell that was checked for its mark.
+proof fn comes_from_checked_row(
+  plan: Brief,
+  columns: Columns,
+  rows: [Row],
+  found: Candidates,
+  site: Site,
+  at: Size,
+  column: Size,
+) {
+  require accounts_for(plan, columns, rows, found), found.eligible.has(site)
+  require columns.wishes.get(at) == column
+  claim if has_figure_for(plan, at, site.cells.get(at) else "") {
+    any row in rows {
+      name_of(columns, row.cells) == site.name
+        and is_checked(plan, columns, row.cells, column)
+        and mark_at(row.cells, column) == mark_at(site.cells, at)
+    }
+  }
+
+  prove has_name(columns, rows, site.name)
+
+  if rows.first_where(row => name_of(columns, row.cells) == site.name) is some(row) {
+    prove is_listed_once(plan, columns, row.cells, found)
+    prove is_eligible(plan, columns, row.cells) and is_site_of(plan, columns, row.cells, site)
+    row_is_checked(plan, columns, row.cells, site, at, column)
+  }
+}
+
+proof fn row_is_checked(
+  plan: Brief,
+  columns: Columns,
+  row: [Text],
+  site: Site,
+  at: Size,
+  column: Size,
+) {
+  require is_eligible(plan, columns, row), is_site_of(plan, columns, row, site)
+  require columns.wishes.get(at) == column
+  claim if has_figure_for(plan, at, site.cells.get(at) else "") {
+    is_checked(plan, columns, row, column) and mark_at(row, column) == mark_at(site.cells, at)
+  }
+}
+
+proof fn column_agrees(plan: Brief, columns: Columns, sheet: Sheet, column: Size) {
+  require marks_agree(plan, columns, sheet), column < sheet.header.size
+  claim has_one_mark(plan, columns, sheet.rows, column)
+}
+
+proof fn others_mark_is_everyones(plan: Brief, rows: [Row], entry: Entry, at: Size, column: Size) {
+  require has_others_marks(plan, rows, entry), has_one_mark(plan, entry.columns, rows, column)
+  require entry.columns.wishes.get(at) == column
+  claim every row in rows {
+    if name_of(entry.columns, row.cells) != name_of(entry.columns, entry.cells)
+        and is_checked(plan, entry.columns, row.cells, column) {
+      entry.others_marks.get(at) is some(some(mark)) and mark == mark_at(row.cells, column)
+    }
+  }
+}
