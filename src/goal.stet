@@ -253,3 +253,16 @@ pub fn Condition.is_met_by(self, cell: Str) -> Bool {
     :none_of(labels) => not lists(labels, Label(cell))
   }
 }
+
+// A figure meets the same conditions without its mark and commas, and has the same standings.
+pub proof fn formatting_never_counts(cell: Str, condition: Condition, aim: Aim, step: Step) {
+  require condition is :within(_) | :above(_) | :below(_)
+
+  spec wanted = Goal.figure(aim, step)
+  claim if spreadsheet.parse(cell) succeeds and spreadsheet.unformatted(cell) returns plain {
+    condition.is_met_by(plain) == condition.is_met_by(cell)
+      and wanted.standing(plain) == wanted.standing(cell)
+  }
+
+  spreadsheet.formatting_is_ignored(cell)
+}

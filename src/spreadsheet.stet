@@ -50,6 +50,8 @@ fn is_well_formatted(cell: Str) -> Bool {
 
 // The cell as it would be without its mark and commas.
 pub fn unformatted(cell: Str) -> Text {
+  claim result.bytes == cell.bytes.filter(byte => byte < 128 and byte is not ',' | '$' | '%')
+
   cell.bytes.filter(byte => not is_formatting(byte)).into_text() else panic("the rest is ASCII")
 }
 
@@ -57,6 +59,13 @@ pub fn parse(cell: Str) -> Number {
   if not cell.bytes.any(byte => is_formatting(byte)) { return number.parse(cell) }
   if not is_well_formatted(cell) { fail number.Problem.not_a_number }
   number.parse(unformatted(cell))
+}
+
+// A figure is the plain number that's left without its mark and commas, and that's a figure too.
+pub proof fn formatting_is_ignored(cell: Str) {
+  claim if parse(cell) returns figure and unformatted(cell) returns plain {
+    not plain.is_empty() and number.parse(plain) == figure and parse(plain) == figure
+  }
 }
 
 pub fn is_figure(cell: Str) -> Bool {
