@@ -71,6 +71,9 @@ left, such as the price at which to walk away. Values are those that the wishes 
 `any unlisted value` if those would do. A blank is never offered. The column that names the sites,
 or one that's read both as figures and as values, says `not worked out`.
 
+Figures are offered as plain numbers. If the column has a mark, such as `$`, write that in the cell
+too. A wish can't judge an ineligible site's figure if its mark isn't the other sites'.
+
 A row that has just the header's names is still refused (see below), even if it got that way by an
 unlisted value or a figure that was offered.
 
@@ -111,6 +114,28 @@ A later row that has just the header's names, in any order, is a mistake. If you
 take out the second header, and check that the columns are in the same order. A header with other
 names isn't recognized as one.
 
+## Figures in the sites file
+
+A figure may be a plain number, such as `-0.75` or `1.2E+06`, or as a spreadsheet shows it, with:
+
+- Commas between thousands, before the point, as in `1,250,000`. **A comma always means thousands,**
+  and never a decimal point. So `1,250` is 1250, and `1,25` and `0,750` are refused. As ever in CSV,
+  a cell with a comma needs double quotes around it.
+- One mark: `$`, `€` or `£` in front, after any sign, as in `-$500`, or else `%` at the end.
+
+Neither changes the figure, so `4.5%` is 4.5, and the report shows each cell as it's written.
+Anything else is refused, such as `$ 5`, `($500)`, `$5%` or `40 acres`.
+
+The figures in a column must all have the same mark, or all have none. Otherwise it's a mistake:
+
+    unbeaten: sites.csv:3: slope is `0.08` here, but `12%` on line 2. Give all its figures the same mark, or none
+
+Commas may come and go within a column. Blanks don't count, and nor does an ineligible site's cell
+that only a wish reads as a figure.
+
+Numbers in the wishes file are always plain, so `require slope at most 5` admits `5%`. `is` compares
+text, so `price is not 1000` lets `$1,000` through.
+
 ## Lookalike values
 
 If a cell only resembles a value that a `require` or a `wish` lists, standard error gets a line like
@@ -139,14 +164,20 @@ and end where the report's lines are put together.
   and a blank cell meets none. An ineligible site's misses are exactly the lines that it fails.
 - Each wish and each requirement reads the column that it names.
 - A UTF-8 sites file is refused exactly if it isn't valid CSV, a column that the wishes file names
-  is missing or repeated, or a row repeats the header or has the wrong length, a blank or repeated
-  name, or a cell that matters and can't be judged.
+  is missing or repeated, two figures that count in a column have different marks, or a row repeats
+  the header or has the wrong length, a blank or repeated name, or a cell that matters and can't be
+  judged.
 - If the file isn't refused, a warning is drawn up for each cell and each listed value that it
   resembles. Splitting a text into words, and printing the warnings, are only tested.
 
 **Where a site stands on a wish**
 
 - A number that's accepted is read exactly. Which numbers are accepted is only tested.
+- A figure with a mark or commas meets the same requirements on figures as it would without them,
+  and stands in the same place on each wish about a figure. That the whole file then has the same
+  layers and losses is only tested.
+- No wish about a figure finds different marks on two sites that are ranked. Telling which mark a
+  cell has is only tested.
 - Without steps, the better figure is ahead. With them, two figures tie exactly when they, or their
   distances from the target, round down to the same step. Otherwise the better one is ahead.
 - An earlier value in an `over` list is ahead of a later one, and values joined by commas tie. That
@@ -175,9 +206,11 @@ and end where the report's lines are put together.
 - A rival's line says `ties with` exactly for a tie, and `loses to` exactly for a loss. Its wishes
   are just those that counted, once each. The site really is better on each "better" and worse on
   each of the others, and a trade has some of both.
-- A figure is in an offered range exactly if, with it in the cell, the row is eligible, every wish
-  can judge it and none of the given rivals beats it. Text that isn't a figure never does. The
-  ranges are lowest first, and no two touch.
+- No wish judges the site by a figure whose mark differs from another eligible site's, whatever its
+  cells are changed to.
+- A figure is in an offered range exactly if, with it in the cell under the column's mark, the row
+  is eligible, every wish can judge it and none of the given rivals beats it. Text that isn't a
+  figure never does. The ranges are lowest first, and no two touch.
 - A listed value is offered exactly if the same goes for it, and the row wouldn't repeat the header.
   Its other spellings are judged alike. So are all unlisted values, which are offered exactly if
   they would do.
@@ -201,9 +234,10 @@ and end where the report's lines are put together.
 
 Two tests compare the command with a separate, plain version, on its whole report, its lookalikes
 and which rows it refuses. They draw every kind of wish and requirement at random, with decimals,
-negative figures, steps and blanks, for up to 23 sites. A script runs files of up to 200,000.
-Two more compare `--site` with the plain version, and another puts figures and values in the cell and
-reruns, at and on either side of each end of a range.
+negative figures, marks, commas, steps and blanks, for up to 23 sites. A third compares which columns
+have mixed marks. A script runs files of up to 200,000. Two more tests compare `--site` with the
+plain version, and another puts figures and values in the cell and reruns, at and on either side of
+each end of a range.
 
 It isn't proved that the program never panics, and the proofs are about runs that don't. Indexes and
 arithmetic that the compiler can't prove safe are checked at run time, so a slip there would stop
