@@ -122,6 +122,10 @@ fn Sheet.mixed_columns(self, plan: Brief, columns: Columns) -> List<Problem> {
 
   var problems = List<Problem>()
   for column in 0..@header.size {
+    invariant if is_complete(self) {
+      problems.is_empty() == every done in 0..column { has_one_mark(plan, columns, @rows, done) }
+    }
+
     if @mixed_marks(plan, columns, column) is some(problem) { problems.push(problem) }
   }
 
