@@ -401,6 +401,9 @@ fn judge(plan: Brief, columns: Columns, row: [Text]) -> Verdict {
   if not unmet.is_empty() { return :excluded(Excluded { name, unmet }) }
   cells = columns.wishes.map(at => row[at])
   standings = List.filled_by(cells.size, at => standing_on(plan.wishes[at], cells[at]))
+
+  // A wish about a figure gives a standing only to a figure or a blank.
+  prove has_figures(plan, columns, row)
   :eligible(Site { name, standings, cells })
 }
 

@@ -264,5 +264,6 @@ pub proof fn formatting_never_counts(cell: Str, condition: Condition, aim: Aim, 
       and wanted.standing(plain) == wanted.standing(cell)
   }
 
+  // Both cells are read as the same number.
   spreadsheet.formatting_is_ignored(cell)
 }

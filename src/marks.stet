@@ -80,7 +80,6 @@ fn meets_all(plan: Brief, columns: Columns, row: [Text]) -> Bool {
 
 // Finds the first wanted row that has a figure in a column, in a cell that's checked as one. A row
 // of the wrong length is passed over, since its cells may have shifted.
-// shifted.
 fn Sheet.find_figure(
   self,
   plan: Brief,

@@ -11,7 +11,7 @@ pub table Mark | symbol: Str {
 
 const digits_and_commas = ascii_set("0123456789,")
 
-// Returns a cell's mark, and what's left without that or its sign.
+// Returns a cell's mark, and what follows its sign once that mark is taken off.
 fn split_mark(cell: Str) -> (Mark, Str) {
   (_, unsigned) = number.split_sign(cell)
   for mark in [Mark.dollar, Mark.euro, Mark.pound] {
