@@ -155,7 +155,8 @@ that you allow.
 ## What's proved, and what's tested
 
 The proofs hold for any sites file and any wishes. They begin once the wishes file has been parsed,
-and end where the report's lines are put together.
+and end before the report is worded. Whatever they say about marks relies on telling which mark a
+cell has, and that is only tested.
 
 **Which sites are ranked**
 
@@ -163,21 +164,23 @@ and end where the report's lines are put together.
   ineligible ones, and nothing else does. It's eligible exactly when it meets every `require` line,
   and a blank cell meets none. An ineligible site's misses are exactly the lines that it fails.
 - Each wish and each requirement reads the column that it names.
-- A UTF-8 sites file is refused exactly if it isn't valid CSV, a column that the wishes file names
-  is missing or repeated, two figures that count in a column have different marks, or a row repeats
-  the header or has the wrong length, a blank or repeated name, or a cell that matters and can't be
-  judged.
+- A UTF-8 sites file is refused if any of these holds, and never otherwise:
+  - It's empty, or isn't valid CSV.
+  - A column that the wishes file names is missing or repeated.
+  - A row repeats the header, has the wrong length, or has a blank or repeated name.
+  - A requirement can't read a site's cell, or a wish can't judge an eligible site's.
+  - Two figures that count in a column have different marks.
 - If the file isn't refused, a warning is drawn up for each cell and each listed value that it
   resembles. Splitting a text into words, and printing the warnings, are only tested.
 
 **Where a site stands on a wish**
 
-- A number that's accepted is read exactly. Which numbers are accepted is only tested.
+- A figure that's accepted is read exactly, as the number that's left without its mark and commas.
+  Which forms are accepted is only tested, such as that `1,25` is refused and not read as 125.
 - A figure with a mark or commas meets the same requirements on figures as it would without them,
   and stands in the same place on each wish about a figure. That the whole file then has the same
   layers and losses is only tested.
-- No wish about a figure finds different marks on two sites that are ranked. Telling which mark a
-  cell has is only tested.
+- No wish compares two ranked sites' figures if their marks differ.
 - Without steps, the better figure is ahead. With them, two figures tie exactly when they, or their
   distances from the target, round down to the same step. Otherwise the better one is ahead.
 - An earlier value in an `over` list is ahead of a later one, and values joined by commas tie. That
@@ -192,9 +195,8 @@ and end where the report's lines are put together.
   the same step is a tie, and not a loss.
 - Each loser has a winner from the layer just above, which does beat it. If several do, it's the
   best on the wishes in the order of the `prefer` line, and then the first by name.
-- There's at least one deciding wish, the loser is worse on each of them, and no reason is left out:
-  it would go on losing however it improved, short of changing on those wishes or on one where the
-  two tie.
+- Each loss has at least one deciding wish, and the loser is worse on each of them. No reason is
+  left out: to stop losing, it would have to change on one of those, or on a wish where the two tie.
 - A loss has the line "is better at a lower priority" exactly when the loser is ahead on some wish.
   The wishes picked for it are exactly those, and each is ranked below a wish that decided.
 - Reordering the rows never gets a file refused, and changes nothing in the report, not even which
@@ -208,26 +210,29 @@ and end where the report's lines are put together.
   each of the others, and a trade has some of both.
 - No wish judges the site by a figure whose mark differs from another eligible site's, whatever its
   cells are changed to.
-- A figure is in an offered range exactly if, with it in the cell under the column's mark, the row
-  is eligible, every wish can judge it and none of the given rivals beats it. Text that isn't a
-  figure never does. The ranges are lowest first, and no two touch.
-- A listed value is offered exactly if the same goes for it, and the row wouldn't repeat the header.
-  Its other spellings are judged alike. So are all unlisted values, which are offered exactly if
-  they would do.
-- A column has an offer exactly if a line reads it, and it's `not worked out` in just the two cases
-  above.
+- A figure is in an offered range exactly if it would do. That means that with it in the cell,
+  written with the column's mark, the site is eligible, every wish can judge it, and no rival beats
+  it. The ranges are lowest first, and no two touch. In such a column, other text will never do.
+- `any unlisted value` is offered exactly if such values would do.
+- Every listed value is tried, and its other spellings fare alike. It's only tested that the ones
+  offered are those that would do, and wouldn't make the row repeat the header.
+- A column has an offer exactly if a `require` or a `wish` reads it. It's `not worked out` exactly
+  if it names the sites, or is read both as figures and as values.
 
 **Only tested**
 
-- Under `--site`: that the rivals given to those proofs are the right sites, that editing the file
-  gives the row that they're about, and that the order of the rows changes nothing. Also how a range
-  and its figures are worded, the order of the lines and wishes, and the `can't be judged` line.
+- That making a change that `--site` offers, and rerunning, puts the site in Layer 1. The proofs
+  judge one changed row against a list of rivals. They don't say that the list has all the other
+  eligible sites, or that a rerun reads that same row.
+- Under `--site`, that the order of the rows changes nothing.
 - That the wishes file is parsed into what it says, such as the order of an `over` list and how
   `and` and `then` group.
 - That names and values match whatever their case and the spaces around them, and a second header
   whatever its byte order mark. The proofs take the libraries' word for what's valid CSV, and how
   it's split, text is trimmed and case is ignored.
-- The report's text: that each site and loss is printed, in order of name, with the right cells.
+- The printed text, with or without `--site`: that each site, loss, rival and offer is there, in
+  order, with the right wishes' names and the right cells. That includes the ends of a range, such
+  as `above 32` or `at least 32`, and the `can't be judged` line.
 - That no warning is wrong or repeated, or depends on the order of the rows, and that a value that
   no site has gets one.
 - Reading the files, printing, error messages and exit codes.
