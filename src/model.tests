@@ -221,7 +221,7 @@ fn rivalry(tree: Tree, lot: Lot, rival: Lot) -> Text {
   "trades with {rival.name}: better on {better}; worse on {worse}"
 }
 
-fn is_unbeaten(rules: Rules, lot: Lot, others: [Lot]) -> Bool {
+pub fn is_unbeaten(rules: Rules, lot: Lot, others: [Lot]) -> Bool {
   missed(rules, lot).is_empty()
     and not is_refused(rules, lot)
     and not rules.wishes.any(wish => has_odd_mark(rules, wish, lot, others))
@@ -320,12 +320,17 @@ pub fn is_read(rules: Rules, column: Size) -> Bool {
     or rules.wishes.any(wish => wish.column == column)
 }
 
+// The mark of the other sites' checked figures, or else that of the site's own figure.
+fn offered_mark(rules: Rules, lots: [Lot], lot: Lot, column: Size) -> Text {
+  others = checked_figures(rules, lots.filter(other => other != lot), column)
+  others.first()?.mark else lot.cells[column].mark
+}
+
 fn would_do(rules: Rules, lots: [Lot], lot: Lot, column: Size, value: Value) -> Bool {
-  others = lots.filter(other => other != lot)
   var changed = lot
   changed.cells[column].value = value
-  changed.cells[column].mark = checked_figures(rules, others, column).first()?.mark else ""
-  is_unbeaten(rules, changed, others)
+  changed.cells[column].mark = offered_mark(rules, lots, lot, column)
+  is_unbeaten(rules, changed, lots.filter(other => other != lot))
 }
 
 fn either(choices: [Text]) -> Text {
@@ -341,14 +346,18 @@ pub fn offered_values(rules: Rules, lots: [Lot], lot: Lot, column: Size) -> Text
   either(choices.filter(label => would_do(rules, lots, lot, column, :label(label))))
 }
 
-// Writes `count` times 10 to the power `power`.
+// Writes `count`, which isn't negative, times 10 to the power `power`.
 fn decimal(count: Int, power: Int) -> Text {
-  if count < 0 { return "-{decimal(-count, power)}" }
   if count == 0 { return "0" }
   if power >= 0 { return "{count}{"0".repeat(power)}" }
   if count % 10 == 0 { return decimal(count / 10, power + 1) }
   digits = count.zero_pad(1 - power)
   "{digits[..digits.size + power]}.{digits[digits.size + power..]}"
+}
+
+fn as_cell(count: Int, power: Int, mark: Str) -> Text {
+  if count < 0 { return "-{as_cell(-count, power, mark)}" }
+  if mark == "%" { "{decimal(count, power)}%" } else { "{mark}{decimal(count, power)}" }
 }
 
 // In a coarse sample, nothing changes this far from 0 or beyond.
@@ -357,6 +366,7 @@ const reach = 50
 // Tries every count. The sample has to be coarse, so that an odd count stands for all the figures
 // between two even ones.
 pub fn offered_figures(rules: Rules, lots: [Lot], lot: Lot, column: Size, power: Int) -> Text {
+  mark = offered_mark(rules, lots, lot, column)
   tried = List.filled_by(
     2 * reach + 1,
     at => (at - reach, would_do(rules, lots, lot, column, :figure(at - reach))),
@@ -364,21 +374,21 @@ pub fn offered_figures(rules: Rules, lots: [Lot], lot: Lot, column: Size, power:
   either(tried.chunks_by(each => each.1).filter(run => run[0].1).map(run => {
     low = run[0].0
     high = run[run.size - 1].0
-    if low == high and low % 2 == 0 { return "exactly {decimal(low, power)}" }
+    if low == high and low % 2 == 0 { return "exactly {as_cell(low, power, mark)}" }
     from = if low % 2 == 0 {
-      "at least {decimal(low, power)}"
+      "at least {as_cell(low, power, mark)}"
     } else {
-      "above {decimal(low - 1, power)}"
+      "above {as_cell(low - 1, power, mark)}"
     }
 
     to = if high % 2 == 0 {
-      "at most {decimal(high, power)}"
+      "at most {as_cell(high, power, mark)}"
     } else {
-      "below {decimal(high + 1, power)}"
+      "below {as_cell(high + 1, power, mark)}"
     }
 
     match (low == -reach, high == reach) {
-      (true, true) => "any figure"
+      (true, true) => if mark == "" { "any figure" } else { "any figure in {mark}" }
       (true, false) => to
       (false, true) => from
       (false, false) => "{from} and {to}"
