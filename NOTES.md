@@ -2,9 +2,6 @@
 
 ## Open questions
 
-- Should `--site` write its figures with the column's mark? It still gives plain decimals, as its
-  own ticket asks, so `at most 2350000` in a column of dollars means `$2350000` or `$2,350,000`.
-  Typed into the cell with no mark, that figure gets the file refused, by rule 13.
 - Should `is` overlook marks and commas? The ticket says that it still compares text, so
   `price is not 1000` lets `$1,000` through, though not `1000`. Rule 12 is therefore taken to be
   about the cells that are read only as figures, and not those that `is` reads or that name a site.
@@ -21,9 +18,9 @@
 7. A figure is never guessed, and never rounded unless a wish asks for that.
 8. A repeated header never appears in a report.
 9. A cell that resembles a listed value gets a warning, and the ranking is what it would be without.
-10. With a value that `--site` offers in that cell, a rerun has the site in Layer 1. With any other
-    value, a blank aside, it doesn't. That goes for every column that's worked out. A figure is
-    taken to be written with its column's mark.
+10. With a value that `--site` offers in that cell, written as the offer writes it, a rerun has the
+    site in Layer 1. With any other number or value, a blank aside, it doesn't. That goes for every
+    column that's worked out.
 11. Each loss, trade and tie that `--site` shows is real, and so is each "better" and "worse".
 12. If a file with marks or commas is ranked, it has the same layers and losses as it would without
     them.

@@ -71,8 +71,11 @@ left, such as the price at which to walk away. Values are those that the wishes 
 `any unlisted value` if those would do. A blank is never offered. The column that names the sites,
 or one that's read both as figures and as values, says `not worked out`.
 
-Figures are offered as plain numbers. If the column has a mark, such as `$`, write that in the cell
-too. A wish can't judge an ineligible site's figure if its mark isn't the other sites'.
+Figures are offered as you'd type them in the cell, with the column's mark and no commas:
+`at most $2350000`, `below -£500`, `exactly 4.5%` or `any figure in $`. The mark is that of the other
+sites' figures that count (see "Figures in the sites file"). If there are none, it's that of the
+site's own figure, if it has one. A wish can't judge an ineligible site's figure if its mark isn't
+the other sites'.
 
 A row that has just the header's names is still refused (see below), even if it got that way by an
 unlisted value or a figure that was offered.
@@ -211,8 +214,10 @@ cell has, and that is only tested.
 - No wish judges the site by a figure whose mark differs from another eligible site's, whatever its
   cells are changed to.
 - A figure is in an offered range exactly if it would do. That means that with it in the cell,
-  written with the column's mark, the site is eligible, every wish can judge it, and no rival beats
+  written with the offer's mark, the site is eligible, every wish can judge it, and no rival beats
   it. The ranges are lowest first, and no two touch. In such a column, other text will never do.
+- The offer's mark is that of every other site's figure that counts in that column. Which mark it
+  has if there are none is only tested.
 - `any unlisted value` is offered exactly if such values would do.
 - Every listed value is tried, and its other spellings fare alike. It's only tested that the ones
   offered are those that would do, and wouldn't make the row repeat the header.
@@ -232,7 +237,7 @@ cell has, and that is only tested.
   it's split, text is trimmed and case is ignored.
 - The printed text, with or without `--site`: that each site, loss, rival and offer is there, in
   order, with the right wishes' names and the right cells. That includes the ends of a range, such
-  as `above 32` or `at least 32`, and the `can't be judged` line.
+  as `above 32` or `at least $32`, and the `can't be judged` line.
 - That no warning is wrong or repeated, or depends on the order of the rows, and that a value that
   no site has gets one.
 - Reading the files, printing, error messages and exit codes.
@@ -241,8 +246,8 @@ Two tests compare the command with a separate, plain version, on its whole repor
 and which rows it refuses. They draw every kind of wish and requirement at random, with decimals,
 negative figures, marks, commas, steps and blanks, for up to 23 sites. A third compares which columns
 have mixed marks. A script runs files of up to 200,000. Two more tests compare `--site` with the
-plain version, and another puts figures and values in the cell and reruns, at and on either side of
-each end of a range.
+plain version, and another reads the printed offers, puts their figures and values in the cell and
+reruns, at and on either side of each end of a range.
 
 It isn't proved that the program never panics, and the proofs are about runs that don't. Indexes and
 arithmetic that the compiler can't prove safe are checked at run time, so a slip there would stop

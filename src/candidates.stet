@@ -16,7 +16,7 @@ pub data Unmet { requirement: Text, cell: Text }
 pub data Excluded { name: Text, unmet: List<Unmet> }
 
 // One site's whole row, with what it takes to judge that again. `others_marks` has the mark of the
-// other sites' figures, for each wish.
+// other sites' checked figures, for each column.
 pub data Entry {
   header: List<Label>,
   columns: Columns,
@@ -542,7 +542,8 @@ fn Sheet.entry(self, plan: Brief, columns: Columns, name: Label) -> Entry? {
   claim if is_complete(self) and result is some(entry) { has_others_marks(plan, @rows, entry) }
 
   row = try @rows.first_where(row => Label(row.cells[columns.name]).key == name.key)
-  others_marks = columns.wishes.map(at => @others_mark(plan, columns, at, row.cells[columns.name]))
+  others_marks =
+    List.filled_by(@header.size, at => @others_mark(plan, columns, at, row.cells[columns.name]))
   Entry { header: @header, columns, cells: row.cells, others_marks }
 }
 

@@ -942,7 +942,7 @@ test "euros among dollars, or a fraction among percentages, is a mistake" with s
   })
 }
 
-test "--site shows cells as they're written, and offers plain figures" with scenarios {
+test "--site shows cells as they're written, and offers figures without commas" with scenarios {
   wishes = "require slope at most 5 wish price: lowest price prefer price"
   sites = "site,price,slope\nAsh,\"$1,400,000\",4.5%\nBirch,\"$1,250,000\",2%\n"
   expected = """
@@ -953,7 +953,7 @@ test "--site shows cells as they're written, and offers plain figures" with scen
         loses to Birch on price ($1,400,000 vs $1,250,000)
 
     Unbeaten if just one cell is set to
-      price: at most 1250000
+      price: at most $1250000
       slope: nothing will do
 
     """

@@ -155,10 +155,9 @@ spec fn is_others_mark(
 spec fn has_others_marks(plan: Brief, rows: [Row], entry: Entry) -> Bool {
   opaque
   name = name_of(entry.columns, entry.cells)
-  entry.others_marks.size == entry.columns.wishes.size
-    and every at, column in entry.columns.wishes {
-      is_others_mark(plan, entry.columns, rows, column, name, entry.others_marks[at])
-    }
+  entry.others_marks.size == entry.header.size and every column, mark in entry.others_marks {
+    is_others_mark(plan, entry.columns, rows, column, name, mark)
+  }
 }
 
 // The mark that the other sites hold one site's figure to, if any of theirs is checked.
@@ -169,6 +168,12 @@ fn Sheet.others_mark(self, plan: Brief, columns: Columns, column: Size, name: St
   mark_of(@rows[at].cells[column])
 }
 
+// The mark to write a new figure with, in one of the site's cells.
+pub fn Entry.mark_for(self, column: Size) -> Mark {
+  own = @cells[column]
+  @others_marks[column] else if spreadsheet.is_figure(own) { mark_of(own) } else { :unmarked }
+}
+
 // Whether a wish finds a figure that can't be compared with the other sites'. That's allowed only
 // while the site is ineligible.
 pub spec fn is_odd(plan: Brief, entry: Entry, at: Int) -> Bool {
@@ -176,7 +181,8 @@ pub spec fn is_odd(plan: Brief, entry: Entry, at: Int) -> Bool {
   plan.wishes.get(at) is some(wish)
     and wish.goal is :figure(_, _)
     and not cell.is_empty()
-    and entry.others_marks.get(at) is some(some(mark))
+    and entry.columns.wishes.get(at) is some(column)
+    and entry.others_marks.get(column) is some(some(mark))
     and mark_of(cell) != mark
 }
 
@@ -186,7 +192,7 @@ fn Entry.has_odd_mark(self, plan: Brief, wish: Size) -> Bool {
   cell = @wish_cell(wish)
   plan.wishes[wish].goal is :figure(_, _)
     and not cell.is_empty()
-    and @others_marks[wish] is some(mark)
+    and @others_marks[@columns.wishes[wish]] is some(mark)
     and mark_of(cell) != mark
 }
 
@@ -255,10 +261,35 @@ pub proof fn rivals_marks_are_never_mixed(
       and columns.wishes.get(at) is some(column) {
     comes_from_checked_row(plan, columns, sheet.rows, found, rival, at, column)
     column_agrees(plan, columns, sheet, column)
-    others_mark_is_everyones(plan, sheet.rows, entry, at, column)
+    others_mark_is_everyones(plan, sheet.rows, entry, column)
     prove if rival.name != name_of(columns, entry.cells)
         and has_figure_for(plan, at, rival.cells.get(at) else "") {
-      entry.others_marks.get(at) is some(some(mark)) and mark == mark_at(rival.cells, at)
+      entry.others_marks.get(column) is some(some(mark)) and mark == mark_at(rival.cells, at)
     }
+  }
+}
+
+// A figure that's written with the offered mark matches every other site's that's checked, whether
+// by a wish or only by a requirement.
+pub proof fn the_offered_mark_is_everyones(plan: Brief, text: Str, name: Text, column: Size) {
+  claim if read(text, plan, name) returns found
+      and found.chosen is some(entry)
+      and read_sheet(text) returns sheet
+      and entry.mark_for(column) returns mark {
+    every row in sheet.rows {
+      if name_of(entry.columns, row.cells) != name_of(entry.columns, entry.cells)
+          and is_checked(plan, entry.columns, row.cells, column) {
+        mark_at(row.cells, column) == mark
+      }
+    }
+  }
+
+  if read(text, plan, name) returns found
+      and found.chosen is some(entry)
+      and read_sheet(text) returns sheet
+      and find_columns(sheet.header, plan) returns columns
+      and column < sheet.header.size {
+    column_agrees(plan, columns, sheet, column)
+    others_mark_is_everyones(plan, sheet.rows, entry, column)
   }
 }

@@ -8,17 +8,17 @@ import ./preference { Preference, Profile, Standing, beats }
 import ./preference as order
 import ./ranges { covers }
 import ./ranking { Site }
-import ./spreadsheet
+import ./spreadsheet { Mark }
 
 part proofs/offers
 
-pub type Offer = not_worked_out | values(Values) | figures(Figures)
+pub type Offer = not_worked_out | values(Values) | figures(Figures, Mark)
 
 // `listed` is in byte order.
 pub data Values { listed: List<Text>, any_unlisted: Bool }
 
-// `spans` is lowest first. `marks` has the figures that their ends should be put in terms of.
-pub data Figures { spans: List<Span>, marks: Set<i128> }
+// `spans` is lowest first. `points` has the figures that their ends should be put in terms of.
+pub data Figures { spans: List<Span>, points: Set<i128> }
 
 // The values that any line lists for a column, with their repeats.
 fn listed_values(plan: Brief, entry: Entry, column: Size) -> List<Label> {
@@ -220,14 +220,14 @@ fn figures(preference: Preference, question: Question, rivals: [Site]) -> Figure
         and none_beats(preference, rivals, standings_at(question.positions, figure)))
   }
 
-  var ruled_out = List<Span>(), marks = Set<i128>()
+  var ruled_out = List<Span>(), all_points = Set<i128>()
   for at, condition in question.conditions {
     invariant every figure: Number {
       covers(ruled_out, figure) != all_allow(question.conditions[..at], figure)
     }
 
     ruled_out.extend(disallowed(condition))
-    marks.extend(condition.limits())
+    all_points.extend(condition.limits())
   }
 
   for at, rival in rivals {
@@ -239,10 +239,10 @@ fn figures(preference: Preference, question: Question, rivals: [Site]) -> Figure
 
     points = turning_points(question.positions, rival.standings)
     ruled_out.extend(beaten(preference, question.positions, rival.standings, points))
-    marks.extend(points)
+    all_points.extend(points)
   }
 
-  Figures { spans: ranges.gaps(ruled_out), marks }
+  Figures { spans: ranges.gaps(ruled_out), points: all_points }
 }
 
 // How the lines of the wishes file read a column.
@@ -305,19 +305,22 @@ pub fn for_column(plan: Brief, entry: Entry, rivals: [Site], column: Size) -> Of
         == is_unbeaten(plan, entry.with_cell(column, an_unlisted_value(labels)), rivals)
   }
 
-  claim if result is some(:figures(found)) { not has_values and ranges.are_separate(found.spans) }
+  claim if result is some(:figures(found, mark)) {
+    not has_values and ranges.are_separate(found.spans) and mark == entry.mark_for(column)
+  }
 
   Reading { as_figures, as_values } = reading_of(plan, entry, column)
   if not as_figures and not as_values { return none }
   if column == entry.columns.name or (as_figures and as_values) { return :not_worked_out }
   if as_values { return :values(values(plan, entry, rivals, column)) }
-  question =
-    question_for(plan, entry, column) else return :figures(Figures { spans: [], marks: Set() })
-  :figures(figures(plan.preference, question, rivals))
+  mark = entry.mark_for(column)
+  question = question_for(plan, entry, column)
+    else return :figures(Figures { spans: [], points: Set() }, mark)
+  :figures(figures(plan.preference, question, rivals), mark)
 }
 
 // A cell that isn't blank leaves the site unbeaten exactly if it's a figure in an offered range,
-// and no wish would compare it with figures of another mark.
+// and no wish would compare it with figures of another mark. With the offer's mark, none would.
 pub proof fn the_right_figures_are_offered(
   plan: Brief,
   entry: Entry,
@@ -326,15 +329,16 @@ pub proof fn the_right_figures_are_offered(
   cell: Str,
 ) {
   require entry.columns.wishes.size == plan.wishes.size, not cell.is_empty()
-  claim if for_column(plan, entry, rivals, column) returns some(:figures(found))
+  claim if for_column(plan, entry, rivals, column) returns some(:figures(found, mark))
       and entry.with_cell(column, cell) returns changed
       and is_unbeaten(plan, changed, rivals) returns is_in {
     (if spreadsheet.parse(cell) returns figure {
       is_in == (covers(found.spans, figure) and fits_marks(plan, changed, column))
+        and if spreadsheet.mark_of(cell) == mark { is_in == covers(found.spans, figure) }
     }) and if spreadsheet.parse(cell) fails { not is_in }
   }
 
-  if for_column(plan, entry, rivals, column) returns some(:figures(_))
+  if for_column(plan, entry, rivals, column) returns some(:figures(_, _))
       and entry.with_cell(column, cell) returns changed {
     if spreadsheet.parse(cell) returns figure {
       asks_the_right_question(plan, entry, column, cell, changed, figure)

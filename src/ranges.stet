@@ -1,6 +1,7 @@
 // Ranges of figures. Figures are whole counts of a unit, so every range includes both of its ends.
 import ./goal { Span }
-import ./number { Number, largest, plain_text }
+import ./number { Number, largest }
+import ./spreadsheet { Mark }
 
 pub spec fn covers(spans: [Span], figure: Int) -> Bool {
   any span in spans { span.low <= figure <= span.high }
@@ -45,24 +46,23 @@ pub fn pieces(marks: [i128]) -> List<Span> {
   points + gaps(points)
 }
 
-// Each end has to be a mark or next to one. It's put in terms of that mark, so that a range that
-// begins one unit past 32 reads "above 32".
-pub fn describe(span: Span, marks: Set<i128>) -> Text {
+// Each end has to be one of the points or next to one. It's put in terms of that point, so that a
+// range that begins one unit past 32 reads "above 32".
+pub fn describe(span: Span, points: Set<i128>, mark: Mark) -> Text {
   Span { low, high } = span
-  if low == high { return "exactly {plain_text(low)}" }
+  if low == high { return "exactly {mark.on(low)}" }
 
   var ends = List<Text>()
   if low > -largest {
-    ends.push(
-      if marks.has(low) { "at least {plain_text(low)}" } else { "above {plain_text(low - 1)}" }
-    )
+    ends.push(if points.has(low) { "at least {mark.on(low)}" } else { "above {mark.on(low - 1)}" })
   }
 
   if high < largest {
     ends.push(
-      if marks.has(high) { "at most {plain_text(high)}" } else { "below {plain_text(high + 1)}" }
+      if points.has(high) { "at most {mark.on(high)}" } else { "below {mark.on(high + 1)}" }
     )
   }
 
-  if ends.is_empty() { "any figure" } else { ends.join(" and ") }
+  if not ends.is_empty() { return ends.join(" and ") }
+  if mark is :unmarked { "any figure" } else { "any figure in {mark.symbol}" }
 }

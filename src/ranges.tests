@@ -19,7 +19,7 @@ test "each mark that a cell could hold is a piece by itself" {
   ])
 }
 
-test "a range is put in terms of its marks" {
+test "a range is put in terms of its points" {
   low = number.parse("-2")
   high = number.parse("0.8")
   ends = [
@@ -30,13 +30,13 @@ test "a range is put in terms of its marks" {
     (-largest, largest),
     (high, high),
   ]
-  expect ends.map(((from, to)) => describe(Span { low: from, high: to }, Set.of([i128(low), high])))
-    == [
-      "at least -2 and at most 0.8",
-      "above -2 and below 0.8",
-      "above -2",
-      "at most 0.8",
-      "any figure",
-      "exactly 0.8",
-    ]
+  points = Set.of([i128(low), high])
+  expect ends.map(((from, to)) => describe(Span { low: from, high: to }, points, :unmarked)) == [
+    "at least -2 and at most 0.8",
+    "above -2 and below 0.8",
+    "above -2",
+    "at most 0.8",
+    "any figure",
+    "exactly 0.8",
+  ]
 }

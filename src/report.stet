@@ -141,7 +141,8 @@ fn alternatives(choices: [Text]) -> Text {
 fn offered(offer: Offer) -> Text {
   match offer {
     :not_worked_out => "not worked out"
-    :figures(found) => alternatives(found.spans.map(span => ranges.describe(span, found.marks)))
+    :figures(found, mark) =>
+      alternatives(found.spans.map(span => ranges.describe(span, found.points, mark)))
     :values(values) => alternatives(
       if values.any_unlisted { values.listed + ["any unlisted value"] } else { values.listed }
     )

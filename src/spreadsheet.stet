@@ -27,6 +27,13 @@ fn split_mark(cell: Str) -> (Mark, Str) {
 
 pub fn mark_of(cell: Str) -> Mark { split_mark(cell).0 }
 
+// Writes a figure as a cell that has this mark, and no commas.
+pub fn Mark.on(self, figure: Number) -> Text {
+  sign = if figure < 0 { "-" } else { "" }
+  amount = number.plain_text(figure.abs())
+  if self is :percent { "{sign}{amount}%" } else { "{sign}{@symbol}{amount}" }
+}
+
 // Whether a byte could be part of a mark or a comma. A plain number has nothing outside ASCII.
 fn is_formatting(byte: u8) -> Bool { byte is ',' | '$' | '%' or byte >= 128 }
 

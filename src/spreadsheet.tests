@@ -70,6 +70,11 @@ test "a cell is accepted exactly if it's a format of a plain number" {
   }
 }
 
+test "a figure that's written with a mark reads back the same" (figure: Number, mark: Mark) {
+  cell = mark.on(figure)
+  expect (parse(cell), mark_of(cell)) == (figure, mark)
+}
+
 test "no cell panics" (cell: Text) {
   _ = parse(cell) catch _ {}
 }

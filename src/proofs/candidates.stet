@@ -183,13 +183,13 @@ proof fn column_agrees(plan: Brief, columns: Columns, sheet: Sheet, column: Size
   claim has_one_mark(plan, columns, sheet.rows, column)
 }
 
-proof fn others_mark_is_everyones(plan: Brief, rows: [Row], entry: Entry, at: Size, column: Size) {
+proof fn others_mark_is_everyones(plan: Brief, rows: [Row], entry: Entry, column: Size) {
   require has_others_marks(plan, rows, entry), has_one_mark(plan, entry.columns, rows, column)
-  require entry.columns.wishes.get(at) == column
+  require column < entry.header.size
   claim every row in rows {
     if name_of(entry.columns, row.cells) != name_of(entry.columns, entry.cells)
         and is_checked(plan, entry.columns, row.cells, column) {
-      entry.others_marks.get(at) is some(some(mark)) and mark == mark_at(row.cells, column)
+      entry.others_marks.get(column) is some(some(mark)) and mark == mark_at(row.cells, column)
     }
   }
 }
