@@ -11,6 +11,24 @@ test "quotes hold anything but a line break" {
   expect Tokens(`" "`) fails scan.ParseError { message: "these quotes are empty", .. }
 }
 
+// Tries every character after a `#`, and every kind of thing that a comment can follow.
+test "what follows a `#` is dropped only if it can't be a name's number" {
+  before = each("", "a ", "a\t", "a\u{a0}", "Lot#4 ", "a,", "a:", "(", "(a)", `"Lot #4"`)
+  for next in List.filled_by(128, code => Char(u8(code))) + ['²', '٤', '４'] {
+    source = "first # 1\n{before}#{next}\nlast"
+    if "0123456789".contains("{next}") {
+      expect Tokens(source) fails scan.ParseError { line: 2, .. }
+    } else {
+      expect texts(source) == ["first"] + texts(before) + ["last"]
+    }
+
+    // Inside a word, quotes or a comment, it's a character like any other.
+    if next.is_digit() {
+      expect texts(`a#N "#N" ##N # #N`.replace("N", "{next}")) == ["a#{next}", "#{next}"]
+    }
+  }
+}
+
 type Piece = word | space | hash | quote | comma | line_break
 
 // Returns the tokens of a file that's made of these pieces, or none if it's refused.
