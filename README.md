@@ -110,8 +110,12 @@ A site is eligible if it meets every `require COLUMN …` line. Those take `at l
 
 The CSV file's first row that isn't blank names its columns. The first column names the sites, unless
 you write `identify sites by COLUMN`. Put double quotes around a name or a value that has spaces,
-commas, colons or parentheses, as in `lowest "Price (USD)"`. `#` begins a comment, unless it's in
-quotes or follows a word with no space, as in `Lot#4`.
+commas, colons or parentheses, as in `lowest "Price (USD)"`.
+
+`#` begins a comment, unless it's in quotes or follows a word with no space, as in `Lot#4`. If one
+that would begin a comment has a digit from 0 to 9 right after it, as in `lowest Bldg #2`, that's a
+mistake. Put the name in quotes, or a space after the `#`. **In `Bldg #B`, it still begins a
+comment,** so that wish would read the column `Bldg`.
 
 A later row that has just the header's names, in any order, is a mistake. If you join two files,
 take out the second header, and check that the columns are in the same order. A header with other

@@ -34,6 +34,19 @@ fn read_quoted(edit input: scan.Scanner, start: Size) -> Text {
   unicode.trim(text)
 }
 
+// Skips what follows a `#`. A digit there is probably part of a name, as in `Lot #4`.
+fn skip_comment(edit input: scan.Scanner, start: Size) {
+  if input.peek() is some(next) and next.is_digit() {
+    fail input.error_at(
+      start,
+      "this `#` has a digit after it. "
+        + "Put the name in quotes, or a space after the `#` if it begins a comment",
+    )
+  }
+
+  _ = input.eat_chars_while(char => not is_line_break(char))
+}
+
 pub fn Tokens.new(file: Str) -> Tokens {
   source = file.trim_prefix("\u{feff}")
   var input = scan.new(source), items = List<Token>()
@@ -42,7 +55,7 @@ pub fn Tokens.new(file: Str) -> Tokens {
     if next.is_space() {
       _ = input.eat_chars_while(char => char.is_space())
     } else if input.eat("#") {
-      _ = input.eat_chars_while(char => not is_line_break(char))
+      skip_comment(edit input, offset)
     } else if input.eat("\"") {
       text = read_quoted(edit input, offset)
       items.push(Token { kind: :quoted, text, written: input.text_since(offset), offset })
