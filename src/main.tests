@@ -1129,7 +1129,8 @@ test "a `#` may have a digit after it in quotes, in a comment or in a word" with
     wish area: lowest "Bldg #2"
     prefer area
     """
-  sites = "\"site\",Bldg,Bldg #2\nLot #1,1,9\nLot #2,2,3\nLot #4,3,1\nLot#5,4,2\n"
+  sites = each("", "\u{feff}\u{feff}")
+    + "\"site\",Bldg,Bldg #2\nLot #1,1,9\nLot #2,2,3\nLot #4,3,1\nLot#5,4,2\n"
   expected = """
     Preference: area
 
@@ -1147,5 +1148,15 @@ test "a `#` may have a digit after it in quotes, in a comment or in a word" with
     """
   with_tool(() => {
     expect run_on(wishes, sites) == CommandResult { stdout: expected }
+  })
+}
+
+test "a second header is refused after two byte order marks" with scenarios {
+  sites = "\u{feff}\u{feff}site,flood\nA,AE\n\u{feff}\u{feff}site,flood\nB,AE\n"
+  with_tool(() => {
+    expect run_on("wish dry: flood is not AE\nprefer dry\n", sites) == CommandResult {
+      exit_code: 1,
+      stderr: "unbeaten: standard input:3: this row repeats the header\n",
+    }
   })
 }
