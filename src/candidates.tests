@@ -123,11 +123,17 @@ test "every kind of mistake is reported on the line where its row begins" (gaps:
   expect problems(cheap, sites).map(problem => problem.cut(':').0.to_int()) == [bad_line]
 }
 
+fn some_boms(edit rng: random.Rng) -> Text { "\u{feff}".repeat(rng.below(4)) }
+
 // Writes a header as another program might, with the names in any order and any case.
 fn header_line(edit rng: random.Rng, take names: List<Text>) -> Text {
   rng.shuffle(edit names)
-  cells = names.map(name => [name, name.upper_ascii(), " {name} ", "\"{name}\""][rng.below(4)])
-  "{["", "\u{feff}"][rng.below(2)]}{cells.join(",")}{["\n", "\r\n"][rng.below(2)]}"
+  cells = names.map(name => {
+    marked = some_boms(edit rng) + name
+    [marked, marked.upper_ascii(), " {marked} ", "\"{marked}\""][rng.below(4)]
+  })
+
+  "{some_boms(edit rng)}{cells.join(",")}{["\n", "\r\n"][rng.below(2)]}"
 }
 
 test "each header of files that were joined is one mistake, on its line" (seed: u32) {
@@ -139,7 +145,7 @@ test "each header of files that were joined is one mistake, on its line" (seed: 
   )
 
   var rng = random.new(seed), expected = List<Text>()
-  var sites = "{["", "\u{feff}", "\n\u{feff}"][rng.below(3)]}site,price,zone,note,note,\n"
+  var sites = "{["", "\n"][rng.below(2)]}{some_boms(edit rng)}site,price,zone,note,note,\n"
   for file in 0..rng.between(1, 4) {
     // The first site has a column's name, which a header mustn't be reported for taking.
     sites += if file == 0 { "Site,1,Zone,\"two\nlines\",,\n" } else { "S{file},1,M{file},,,\n\n" }
@@ -150,6 +156,24 @@ test "each header of files that were joined is one mistake, on its line" (seed: 
   // Nor does a header hide another bad row.
   expected.push("{sites.count("\n") + 1}: this site has no name")
   expect problems(wishes, sites + ",1,,,,\n") == expected
+}
+
+// What comes of a file, if `boms` are put in at one position.
+fn outcome_with(sites: Str, at: Size, boms: Size) -> (Candidates?, List<Text>) {
+  marked = "{sites[..at]}{"\u{feff}".repeat(boms)}{sites[at..]}"
+  wishes = "identify sites by site {cheap}"
+  (load(wishes, marked) catch BadSites(_) { none }, problems(wishes, marked))
+}
+
+test "wherever one byte order mark is overlooked, any number are" {
+  header = each("site,price", "\"site\",\"price\"", " price , site")
+  sites = each("{header}\n1,2\n", "\n{header}\n1,2\n", "site,price\r\n1,x\r\n{header}\r\n")
+  for at in 0..=sites.size {
+    plain = outcome_with(sites, at, 0)
+    if outcome_with(sites, at, 1) == plain {
+      for boms in [2, 3, 100] { expect (at, outcome_with(sites, at, boms)) == (at, plain) }
+    }
+  }
 }
 
 test "a byte order mark before a quote is overlooked only in a header" {

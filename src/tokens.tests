@@ -5,6 +5,10 @@ test "spaces, comments and a byte-order mark are dropped" {
     == ["a", ":", "(", "M-1", ",", "-2.5", ")", "Lot#4"]
 }
 
+test "a file may begin with any number of byte order marks" (boms: u8) {
+  expect texts("{"\u{feff}".repeat(boms)}# a comment\nwish") == ["wish"]
+}
+
 test "quotes hold anything but a line break" {
   expect texts(`"Size (acres)" "12"" main, #2"`) == ["Size (acres)", `12" main, #2`]
   expect Tokens("a\n b \"c\nd\"") fails scan.ParseError { line: 2, column: 4, .. }
