@@ -51,8 +51,9 @@
   too many or too few cells. If columns are missing or repeated, only the first is reported.
 - A file that isn't valid CSV, as with a misplaced quote, is refused at its first such mistake.
 - A row is a second header if it has each of the header's names as often as the header does, and
-  nothing else. So in a file with one column, no site can have that column's name. A byte order mark
-  before any of the names is overlooked, and so is one before the quote that begins such a row.
+  nothing else. So in a file with one column, no site can have that column's name. Any number of
+  byte order marks are overlooked before any of the names, even with spaces among them, and before
+  the quote that begins such a row.
 - Numbers are exact, with up to 17 digits before the point and 20 after it. They may have an
   exponent, even beside a mark or commas, as in `$1.2E+06`. Any other number is refused, and not
   rounded.
@@ -62,7 +63,8 @@
   figures. Making that site eligible would get the file refused, so only that cell can help.
 - A row that repeats the header is refused even if `--site` offered its cell, as part of a range or
   as `any unlisted value`. A listed value that would do that isn't offered.
-- Both files are UTF-8, and the CSV is separated by commas. Control characters print as U+FFFD.
+- Both files are UTF-8, and may begin with any number of byte order marks. The CSV is separated by
+  commas. Control characters print as U+FFFD.
 - If the report can't be written in full, as on a full disk, the exit code is 101. If its reader
   goes away, it's 141.
 - Line breaks in a wishes file count as spaces, so a statement can run over several lines. Any of

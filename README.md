@@ -236,9 +236,9 @@ cell has, and that is only tested.
 - Under `--site`, that the order of the rows changes nothing.
 - That the wishes file is parsed into what it says, such as the order of an `over` list and how
   `and` and `then` group.
-- That names and values match whatever their case and the spaces around them, and a second header
-  whatever its byte order mark. The proofs take the libraries' word for what's valid CSV, and how
-  it's split, text is trimmed and case is ignored.
+- That names and values match whatever their case and the spaces around them, and that byte order
+  marks are overlooked at the start of a file and in a second header. The proofs take the libraries'
+  word for what's valid CSV, and how it's split, text is trimmed and case is ignored.
 - The printed text, with or without `--site`: that each site, loss, rival and offer is there, in
   order, with the right wishes' names and the right cells. That includes the ends of a range, such
   as `above 32` or `at least $32`, and the `can't be judged` line.

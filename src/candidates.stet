@@ -2,6 +2,7 @@
 import csv
 import system
 import unicode
+import ./bom
 import ./brief { Brief, Requirement, Wish }
 import ./goal { Label }
 import ./lookalike
@@ -46,7 +47,7 @@ fn one_problem(line: Int, message: Str) -> BadSites {
 
 // As RFC 4180 defines it, except that LF also ends a line, and that rows may differ in length.
 spec fn is_valid_csv(text: Str) -> Bool {
-  csv.is_table(csv.without_bom(text, true), ',', system.no_limit)
+  csv.is_table(csv.without_bom(bom.skip(text), true), ',', system.no_limit)
 }
 
 // Returns every row of the file, whatever its length. A named reader would stop at the first row of
@@ -54,12 +55,12 @@ spec fn is_valid_csv(text: Str) -> Bool {
 fn read_rows(text: Str) -> List<Row> {
   claim succeeds == is_valid_csv(text)
 
-  spec records = csv.table_of(csv.without_bom(text, true), ',')
+  spec records = csv.table_of(csv.without_bom(bom.skip(text), true), ',')
   claim if succeeds {
     result.size == records.size and every at, row in result { row.cells == records[at] }
   }
 
-  var reader = csv.reader(text, ','), rows = List<Row>()
+  var reader = csv.reader(bom.skip(text), ','), rows = List<Row>()
   while reader.next() { rows.push(Row { line: reader.line, cells: reader.row }) }
   rows
 }
@@ -105,8 +106,10 @@ fn read_sheet(text: Str) -> Sheet {
   Sheet { header_line: first.line, header: first.cells.map(name => Label(name)), rows }
 }
 
-// Each file that was joined on may have brought a byte order mark with it.
-fn unmarked_key(name: Str) -> Text { unicode.name_key(name.trim_prefix("\u{feff}")) }
+// Each file that was joined on may have brought byte order marks with it.
+fn unmarked_key(name: Str) -> Text {
+  unicode.name_key(unicode.split_prefix_where(name, char => bom.is_bom(char) or char.is_space()).1)
+}
 
 // Whether a row has just the header's names, in any order.
 spec fn is_second_header(header: [Label], row: [Text]) -> Bool {
@@ -517,11 +520,13 @@ fn screen(plan: Brief, columns: Columns, sheet: Sheet) -> Candidates {
   found
 }
 
-// A second header that begins with a byte order mark and then a quote isn't valid CSV. If that's
-// the mistake, this reports the bad rows as if the mark weren't there.
+// A second header that begins with byte order marks and then a quote isn't valid CSV. If that's
+// the mistake, this reports the bad rows as if the marks weren't there.
 fn invalid_csv(text: Str, plan: Brief, mistake: csv.ParseError) -> BadSites {
+  lines = text.split('\n')
+    .map(line => if bom.skip(line).starts_with("\"") { bom.skip(line) } else { line })
   {
-    sheet = read_sheet(text.replace("\n\u{feff}\"", "\n\""))
+    sheet = read_sheet(lines.join("\n"))
     _ = screen(plan, find_columns(sheet.header, plan), sheet)
   } catch e {
     if e is BadSites(bad) and bad.problems.has(second_header(mistake.line)) { return bad }

@@ -1,6 +1,7 @@
 // Splits a wishes file into words, quoted text and punctuation, for the parser to step through.
 import scan
 import unicode
+import ./bom
 
 // These are names or values only if they're quoted. Otherwise a line that's cut short would quietly
 // take the word after it for its missing value.
@@ -48,7 +49,7 @@ fn skip_comment(edit input: scan.Scanner, start: Size) {
 }
 
 pub fn Tokens.new(file: Str) -> Tokens {
-  source = file.trim_prefix("\u{feff}")
+  source = bom.skip(file)
   var input = scan.new(source), items = List<Token>()
   while input.peek() is some(next) {
     offset = input.offset()
