@@ -1160,3 +1160,21 @@ test "a second header is refused after two byte order marks" with scenarios {
     }
   })
 }
+
+test "a column's name in a second header isn't taken for a figure" with scenarios {
+  (last, mix) = each(
+    ("$400", ""),
+    (
+      "€400",
+      "unbeaten: standard input:4: 2026 is `€400` here, but `$500` on line 2. "
+        + "Give all its figures the same mark, or none\n",
+    ),
+  )
+  with_tool(() => {
+    sites = "site,2026\nA,$500\nsite,2026\nB,{last}\n"
+    expect run_on("wish price: lowest 2026\nprefer price\n", sites) == CommandResult {
+      exit_code: 1,
+      stderr: "unbeaten: standard input:3: this row repeats the header\n{mix}",
+    }
+  })
+}
