@@ -333,3 +333,34 @@ test "marks count only in cells that are checked as figures" {
   expect problems("require zone is M1 require price above 0 {cheap}", sites)
     == ["3: price is `$2` here, but `€1` on line 2. {advice}"]
 }
+
+test "a second header adds its own message, and changes no other" (seed: u32) {
+  var rng = random.new(seed)
+
+  // The columns' names are also cells that a site may have.
+  pool: List<Text> = ["2026", "7", "$5", "€5", "5%", "A", "B"]
+  names = rng.sample(pool, 3)
+  wishes = each(
+    "wish w: lowest {names[1]} wish v: highest {names[2]} blanks last prefer w and v",
+    "require {names[1]} above 5 wish w: lowest {names[2]} prefer w",
+    "require {names[1]} is not A require {names[2]} below 9 wish w: lowest {names[0]} prefer w",
+  )
+
+  // One file has blank lines where the other has second headers.
+  var without = "{names.join(",")}\n", joined = copy without, added = List<Text>()
+  for line in 2..rng.between(3, 9) {
+    cells = List.filled_by(3, _ => pool[rng.below(pool.size)])
+    if rng.below(3) == 0 or cells.sorted() == names.sorted() {
+      without += "\n"
+      joined += header_line(edit rng, names)
+      added.push("{line}: this row repeats the header")
+    } else {
+      without += "{cells.join(",")}\n"
+      joined += "{cells.join(",")}\n"
+    }
+  }
+
+  found = problems(wishes, joined)
+  expect found.filter(problem => added.has(problem)) == added
+  expect found.filter(problem => not added.has(problem)) == problems(wishes, without)
+}
