@@ -16,7 +16,7 @@
 5. The order of the sites in the file never changes the answer or the warnings.
 6. Every loser is shown a site that really beats it, and the wishes that really decided.
 7. A figure is never guessed, and never rounded unless a wish asks for that.
-8. A repeated header never appears in a report.
+8. A repeated header never appears in a report, and gets just one message.
 9. A cell that resembles a listed value gets a warning, and the ranking is what it would be without.
 10. With a value that `--site` offers in that cell, written as the offer writes it, a rerun has the
     site in Layer 1. With any other number or value, a blank aside, it doesn't. That goes for every
@@ -58,7 +58,8 @@
   exponent, even beside a mark or commas, as in `$1.2E+06`. Any other number is refused, and not
   rounded.
 - A column with mixed marks gets one error, after those for rows. It names the first figure that's
-  checked and the first that differs from it, and is on the line of the second.
+  checked and the first that differs from it, and is on the line of the second. A second header, or
+  a row of the wrong length, has no figures that count.
 - Under `--site`, a wish can't judge a figure whose mark differs from the other sites' checked
   figures. Making that site eligible would get the file refused, so only that cell can help.
 - A row that repeats the header is refused even if `--site` offered its cell, as part of a range or

@@ -244,7 +244,8 @@ cell has, and that is only tested.
   as `above 32` or `at least $32`, and the `can't be judged` line.
 - That no warning is wrong or repeated, or depends on the order of the rows, and that a value that
   no site has gets one.
-- Reading the files, printing, error messages and exit codes.
+- Reading the files, printing, exit codes and error messages, such as that a second header gets
+  just one.
 
 Two tests compare the command with a separate, plain version, on its whole report, its lookalikes
 and which rows it refuses. They draw every kind of wish and requirement at random, with decimals,

@@ -39,7 +39,10 @@ pub data Problem { line: Int, message: Text }
 pub data BadSites { problems: List<Problem> }
 
 type Row { line: Int, cells: List<Text> }
-type Sheet { header_line: Int, header: List<Label>, rows: List<Row> }
+
+// `header_keys` is what a second header is recognized by.
+type Sheet { header_line: Int, header: List<Label>, header_keys: List<Text>, rows: List<Row> }
+  claim @header_keys == @header.map(name => unmarked_key(name.text))
 
 fn one_problem(line: Int, message: Str) -> BadSites {
   BadSites { problems: [Problem { line, message }] }
@@ -101,9 +104,14 @@ fn read_sheet(text: Str) -> Sheet {
   }
 
   var rows = without_blanks(read_rows(text))
-  if rows.is_empty() { return Sheet { header_line: 1, header: [], rows } }
+  if rows.is_empty() {
+    return Sheet { header_line: 1, header: [], header_keys: [], rows }
+  }
+
   first = rows.remove(0)
-  Sheet { header_line: first.line, header: first.cells.map(name => Label(name)), rows }
+  header = first.cells.map(name => Label(name))
+  header_keys = header.map(name => unmarked_key(name.text))
+  Sheet { header_line: first.line, header, header_keys, rows }
 }
 
 // Each file that was joined on may have brought byte order marks with it.
@@ -467,7 +475,6 @@ fn screen(plan: Brief, columns: Columns, sheet: Sheet) -> Candidates {
   claim if succeeds { accounts_for(plan, columns, sheet.rows, result) }
   claim if succeeds { is_by_name(result.excluded) }
 
-  header_keys = sheet.header.map(name => unmarked_key(name.text))
   var found = Candidates { eligible: [], excluded: [], warnings: [] }
   var problems = List<Problem>(), lines_by_name = Map<Text, Int>()
   for at, Row { line, cells } in sheet.rows {
@@ -487,7 +494,7 @@ fn screen(plan: Brief, columns: Columns, sheet: Sheet) -> Candidates {
       continue
     }
 
-    if has_same_keys(cells, header_keys) {
+    if has_same_keys(cells, sheet.header_keys) {
       problems.push(second_header(line))
       continue
     }
@@ -544,7 +551,7 @@ fn Sheet.entry(self, plan: Brief, columns: Columns, name: Label) -> Entry? {
     every row in @rows { name_key_of(columns, row) != name.key }
   }
 
-  claim if is_complete(self) and result is some(entry) { has_others_marks(plan, @rows, entry) }
+  claim if has_only_sites(self) and result is some(entry) { has_others_marks(plan, @rows, entry) }
 
   row = try @rows.first_where(row => Label(row.cells[columns.name]).key == name.key)
   others_marks =

@@ -40,8 +40,14 @@ spec fn marks_agree(plan: Brief, columns: Columns, sheet: Sheet) -> Bool {
   every column in 0..sheet.header.size { has_one_mark(plan, columns, sheet.rows, column) }
 }
 
-spec fn is_complete(sheet: Sheet) -> Bool {
-  every row in sheet.rows { row.cells.size == sheet.header.size }
+// A row of the wrong length may have shifted cells, and a second header has only names.
+spec fn is_site_row(header: [Label], row: [Text]) -> Bool {
+  row.size == header.size and not is_second_header(header, row)
+}
+
+spec fn has_only_sites(sheet: Sheet) -> Bool {
+  opaque
+  every row in sheet.rows { is_site_row(sheet.header, row.cells) }
 }
 
 fn is_required_figure(plan: Brief, columns: Columns, column: Size) -> Bool {
@@ -78,8 +84,7 @@ fn meets_all(plan: Brief, columns: Columns, row: [Text]) -> Bool {
   true
 }
 
-// Finds the first wanted row that has a figure in a column, in a cell that's checked as one. A row
-// of the wrong length is passed over, since its cells may have shifted.
+// Finds the first wanted site's row that has a figure in a column, in a cell that's checked as one.
 fn Sheet.find_figure(
   self,
   plan: Brief,
@@ -87,6 +92,8 @@ fn Sheet.find_figure(
   column: Size,
   is_wanted: fn([Text]) -> Bool,
 ) -> Size? {
+  claim if result is some(at) { at < @rows.size and is_site_row(@header, @rows[at].cells) }
+
   is_required = is_required_figure(plan, columns, column)
   if not is_required and not is_wished_figure(plan, columns, column) { return none }
   @rows.find_where(row => {
@@ -94,12 +101,13 @@ fn Sheet.find_figure(
       and is_wanted(row.cells)
       and (is_required or meets_all(plan, columns, row.cells))
       and spreadsheet.is_figure(row.cells[column])
+      and not has_same_keys(row.cells, @header_keys)
   })
 }
 
 // A column gets one problem at most, since the first figure may be the slip and all the rest right.
 fn Sheet.mixed_marks(self, plan: Brief, columns: Columns, column: Size) -> Problem? {
-  claim if is_complete(self) {
+  claim if has_only_sites(self) {
     (result is none) == has_one_mark(plan, columns, @rows, column)
   }
 
@@ -117,11 +125,11 @@ fn Sheet.mixed_marks(self, plan: Brief, columns: Columns, column: Size) -> Probl
 }
 
 fn Sheet.mixed_columns(self, plan: Brief, columns: Columns) -> List<Problem> {
-  claim if is_complete(self) { result.is_empty() == marks_agree(plan, columns, self) }
+  claim if has_only_sites(self) { result.is_empty() == marks_agree(plan, columns, self) }
 
   var problems = List<Problem>()
   for column in 0..@header.size {
-    invariant if is_complete(self) {
+    invariant if has_only_sites(self) {
       problems.is_empty() == every done in 0..column { has_one_mark(plan, columns, @rows, done) }
     }
 
@@ -162,7 +170,7 @@ spec fn has_others_marks(plan: Brief, rows: [Row], entry: Entry) -> Bool {
 
 // The mark that the other sites hold one site's figure to, if any of theirs is checked.
 fn Sheet.others_mark(self, plan: Brief, columns: Columns, column: Size, name: Str) -> Mark? {
-  claim if is_complete(self) { is_others_mark(plan, columns, @rows, column, name, result) }
+  claim if has_only_sites(self) { is_others_mark(plan, columns, @rows, column, name, result) }
 
   at = try @find_figure(plan, columns, column, row => row[columns.name] != name)
   mark_of(@rows[at].cells[column])
