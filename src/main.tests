@@ -1178,3 +1178,26 @@ test "a column's name in a second header isn't taken for a figure" with scenario
     }
   })
 }
+
+test "words that differ by an accent or a vowel sign aren't lookalikes" with scenarios {
+  sites = "site,area\nA,Ọyọ\u{301}\nB,Ọyọ\nC,कमी\nD,कम\nE,कमाल\n"
+  expected = """
+    Preference: area
+
+    Layer 1 (unbeaten)
+      A: area Ọyọ\u{301}
+      C: area कमी
+      E: area कमाल
+
+    Layer 2
+      B: area Ọyọ
+        loses to A on area (Ọyọ vs Ọyọ\u{301})
+      D: area कम
+        loses to A on area (कम vs Ọyọ\u{301})
+
+    """
+  with_tool(() => {
+    expect run_on("wish area: area is not Ọyọ, कम\nprefer area\n", sites)
+      == CommandResult { stdout: expected }
+  })
+}
