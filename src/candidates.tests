@@ -218,7 +218,7 @@ test "a value is looked for in its own column" {
 }
 
 // Each word has three spellings, which differ only in case or in how an accent was typed.
-const spellings: List<List<Text>> = [
+const common_words: List<List<Text>> = [
   ["AE", "ae", "Ae"],
   ["AE2", "ae2", "aE2"],
   ["AÉ", "aé", "ae\u{301}"],
@@ -226,28 +226,38 @@ const spellings: List<List<Text>> = [
   ["2", "2", "2"],
 ]
 
+// These have accents and vowel signs that no one character holds together with their letter.
+const signed_words: List<List<Text>> = [
+  ["Ọyọ", "ỌYỌ", "o\u{323}yo\u{323}"],
+  ["Ọyọ\u{301}", "ỌYỌ\u{301}", "ọyó\u{323}"],
+  ["कम", "कम", "कम"],
+  ["कमी", "कमी", "कमी"],
+  ["कमाल", "कमाल", "कमाल"],
+]
+
 const separators: List<Text> = ["/", " ", "  ", ", ", "_", "\u{a0}", "\u{200b}", " \u{2013} "]
 
 // Writes out words, which are given as digits that are their positions in `spellings`.
-fn spelled(edit rng: random.Rng, words: Str) -> Text {
+fn spelled(edit rng: random.Rng, spellings: [List<Text>], words: Str) -> Text {
   parts = words.bytes.map(digit => spellings[Int(digit - '0')][rng.below(3)])
   parts.join(separators[rng.below(separators.size)])
 }
 
-fn draw_words(edit rng: random.Rng, most: Int) -> Text {
+fn draw_words(edit rng: random.Rng, spellings: [List<Text>], most: Int) -> Text {
   List.filled_by(rng.below(most + 1), _ => "{rng.below(spellings.size)}").join("")
 }
 
 test "a cell is warned of exactly if it has a value's words in a row" (seed: u32) {
   var rng = random.new(seed)
-  wanted = draw_words(edit rng, 2)
+  spellings = each(common_words, signed_words)
+  wanted = draw_words(edit rng, spellings, 2)
 
   // The parentheses keep the value from matching any cell.
-  value = "({spelled(edit rng, wanted)})"
+  value = "({spelled(edit rng, spellings, wanted)})"
   var sites = "site,price,zone\n", expected = Set.of(["no site has `{value}` as its zone"])
   for number in 0..40 {
-    words = draw_words(edit rng, 4)
-    cell = spelled(edit rng, words)
+    words = draw_words(edit rng, spellings, 4)
+    cell = spelled(edit rng, spellings, words)
     sites += "{number},1,\"{cell}\"\n"
     if not wanted.is_empty() and words.contains(wanted) {
       expected.add("zone `{cell}` resembles `{value}`, but doesn't match it")
