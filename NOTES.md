@@ -39,8 +39,10 @@
   `blanks last`. A row that's all blank is skipped.
 - A value that a wish with `over` doesn't list is an error, unless the wish has `others`.
 - A value in the wishes file that no site has gets a warning, since it may be a typo.
-- The letters and digits that make up a word are those of any script. An accented letter is one
-  letter, even if it was typed as two characters. In quotes, `"others"` is a value like any other.
+- The letters and digits that make up a word are those of any script. An accented letter is the same
+  however it was typed. An accent with no letter before it, as after a digit, only separates words,
+  and so does an invisible character such as a variation selector.
+- In quotes, `"others"` is a value like any other.
 - A warning spells the cell as the sites file does, and the column and the value as the wishes file
   does. So `AE/X` and `ae/x` get a line each. The same line is printed only once.
 - Warnings go by `require` line and then by wish. For each, the values that no site has come first,

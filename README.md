@@ -150,11 +150,12 @@ this, whether the site is eligible or not. The report and the exit code don't ch
 
     unbeaten: warning: flood_zone `AE/X` resembles `AE`, but doesn't match it
 
-A text's words are its runs of letters and digits, whatever their case. A cell resembles a value if
-it matches none of that line's values, but has all of that value's words, next to each other and in
-order. So `AE/X`, `Zone AE` and `AE` with a zero-width space after it resemble `AE`, and `AE2`
-doesn't. Nothing resembles `others`, or a value that has no words. To settle a warning, correct the
-cell or list it too, as in `is not AE, "AE/X"`.
+A text's words are its runs of letters and digits, whatever their case. An accent or vowel sign is
+part of the letter before it, in any script. A cell resembles a value if it matches none of that
+line's values, but has all of that value's words, next to each other and in order. So `AE/X`,
+`Zone AE` and `AE` with a zero-width space after it resemble `AE`, and `AE2` and `AÉ` don't. Nothing
+resembles `others`, or a value that has no words. To settle a warning, correct the cell or list it
+too, as in `is not AE, "AE/X"`.
 
 **`N/A` and `unknown` still pass `is not AE` in silence.** If a column may be untidy, list the values
 that you allow.

@@ -2,12 +2,22 @@
 import unicode
 import ./goal { Label }
 
-// An accent that was typed as a character of its own is joined to its letter first.
+// An accent, a vowel sign or the like. One that can't be seen, such as a variation selector,
+// mustn't make a different word, or a cell that looks just like a value would get no warning.
+fn is_sign(char: Char) -> Bool {
+  unicode.category(char) is :nonspacing_mark | :spacing_mark | :enclosing_mark
+    and not unicode.is_default_ignorable(char)
+}
+
+// The runs of letters and digits. A sign is part of the letter before it.
 fn words(text: Str) -> List<Text> {
-  unicode
-    .split_where(unicode.nfc(text), char => not (unicode.is_letter(char) or unicode.is_digit(char)))
-    .filter(word => not word.is_empty())
-    .map(word => unicode.name_key(word))
+  var spaced = "", is_in_letter = false
+  for char in text.chars {
+    is_in_letter = unicode.is_letter(char) or (is_in_letter and is_sign(char))
+    spaced.push_char(if is_in_letter or unicode.is_digit(char) { char } else { ' ' })
+  }
+
+  spaced.words().map(word => unicode.name_key(word))
 }
 
 // Whether there are some wanted words, and `found` has them next to each other and in order.
