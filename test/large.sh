@@ -40,9 +40,18 @@ sed -E 's/"\$([0-9]+),([0-9]+)"/\1\2/; s/%//' sites > plain
 "$PROGRAM" wishes sites > out
 "$PROGRAM" wishes plain > expected
 sed -E 's/\$([0-9]+),/\1/g; s/%//g' out | cmp - expected
+"$PROGRAM" wishes sites --site 0 > out  # Its nearest rival is site 165502, at $1,005 and 2%.
+[ "$(tail -n 2 out)" = "$(printf '  x: at most $1005\n  y: at most 90%%')" ]
 echo 'Slip,$1,0.08' >> sites
 if "$PROGRAM" wishes sites 2> err; then exit 1; fi
 grep -qF 'sites:200002: y is `0.08` here, but `0%` on line 2' err
+
+# 100,000 files that were joined get one message for each second header, and no other.
+printf 'wish x: lowest 2026\nprefer x\n' > wishes
+boms=$(printf '\357\273\277\357\273\277')
+awk -v boms="$boms" 'BEGIN { for (i = 0; i < 100000; i++) print boms "\"site\",2026\n" i ",$5" }' > sites
+if "$PROGRAM" wishes sites 2> err; then exit 1; fi
+awk 'BEGIN { for (i = 3; i < 200000; i += 2) print "unbeaten: sites:" i ": this row repeats the header" }' | cmp - err
 
 # Each lookalike gets one warning, however many there are.
 printf 'require zone is not AE\nwish x: lowest x\nprefer x\n' > wishes
