@@ -2,9 +2,10 @@
 
 ## Open questions
 
-- Should `is` overlook marks and commas? The ticket says that it still compares text, so
-  `price is not 1000` lets `$1,000` through, though not `1000`. Rule 12 is therefore taken to be
-  about the cells that are read only as figures, and not those that `is` reads or that name a site.
+- How should `--site` offer a listed value that has a tab, another control character or a direction
+  mark inside it? The report prints those as U+FFFD, so that a file can't send the terminal commands.
+  Copied from the offer, that's another value, so rule 10 holds for it only as the wishes file
+  spells it.
 
 ## Rules that must always hold
 
@@ -34,7 +35,10 @@
 - Sites in a layer, and ineligible ones, are listed by name, in byte order: `Lot 10` before `Lot 2`.
 - A site's name can't be blank or repeated.
 - Site names, column names and values match whatever their case or the spaces around them. Keywords
-  and the names of wishes have to match exactly. `is` compares text, so `4` isn't `4.0`.
+  and the names of wishes have to match exactly. `is` compares text, so `4` isn't `4.0`, and `1,000`
+  isn't `1000`. Rule 12 is about the cells that are read only as figures.
+- Case is ignored by Unicode's default rules, so the Turkish `IŞIK` isn't `Işık`. A line break in a
+  name isn't a space, so a wishes file can't name a column that has one.
 - A blank cell meets no requirement, not even `is not`. Blanks tie with each other under
   `blanks last`. A row that's all blank is skipped.
 - A value that a wish with `over` doesn't list is an error, unless the wish has `others`.
@@ -46,7 +50,8 @@
 - A warning spells the cell as the sites file does, and the column and the value as the wishes file
   does. So `AE/X` and `ae/x` get a line each. The same line is printed only once.
 - Warnings go by `require` line and then by wish. For each, the values that no site has come first,
-  and then the lookalikes in byte order. A file that's refused gets no warnings.
+  and then the lookalikes, in the byte order of their whole lines. A file that's refused gets no
+  warnings. If they can't be written, the exit code doesn't change.
 - A wish that the `prefer` line leaves out is an error. It may use a wish more than once.
 - An ineligible site's cells are checked only for the requirements, and not for the wishes.
 - If any row has an error, each such row is reported and nothing is ranked. That includes a row with
@@ -67,7 +72,7 @@
 - A row that repeats the header is refused even if `--site` offered its cell, as part of a range or
   as `any unlisted value`. A listed value that would do that isn't offered.
 - Both files are UTF-8, and may begin with any number of byte order marks. The CSV is separated by
-  commas. Control characters print as U+FFFD.
+  commas. In the report, control characters print as U+FFFD.
 - If the report can't be written in full, as on a full disk, the exit code is 101. If its reader
   goes away, it's 141.
 - Line breaks in a wishes file count as spaces, so a statement can run over several lines. Any of

@@ -160,6 +160,17 @@ too, as in `is not AE, "AE/X"`.
 **`N/A` and `unknown` still pass `is not AE` in silence.** If a column may be untidy, list the values
 that you allow.
 
+## Slips that pass without a warning
+
+Each of these can put the wrong site on top, so check for them yourself.
+
+- A point always begins the decimals, so `€950.000` is read as 950.
+- A limit of `0.8` that's meant as 80% is 0.8, so `at least 0.8` admits `10%`. Write `80`.
+- A `Total` row is ranked like any other site.
+- Two stray quotes, such as ditto marks, can make one cell of all that's between them. The rows that
+  it swallows are nowhere in the report.
+- A file that's cut short in its last cell is read as it is, so `1250000` may become `12`.
+
 ## What's proved, and what's tested
 
 The proofs hold for any sites file and any wishes. They begin once the wishes file has been parsed,

@@ -148,3 +148,8 @@ no warning.
 
 NOTES.md says that lookalikes are in byte order. That's the order of the whole lines, and not of the
 cells, so `AE/X1` comes before `AE/X`.
+
+## Since then
+
+The three bugs above are fixed. `--site` now shows the column's mark, and a `#` with a digit after it
+is refused where it would begin a comment. The owner settled the other questions as they're built.
