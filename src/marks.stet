@@ -111,6 +111,13 @@ fn Sheet.mixed_marks(self, plan: Brief, columns: Columns, column: Size) -> Probl
     (result is none) == has_one_mark(plan, columns, @rows, column)
   }
 
+  // If every row is a site's, the searches below pass over none.
+  prove if has_only_sites(self) {
+    every row in @rows {
+      row.cells.size == @header.size and not has_same_keys(row.cells, @header_keys)
+    }
+  }
+
   // This is only for speed. It saves checking the requirements again in a column with no marks.
   _ = try @find_figure(plan, columns, column, row => mark_of(row[column]) is not :unmarked)
 

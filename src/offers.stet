@@ -122,6 +122,7 @@ fn question_for(plan: Brief, entry: Entry, column: Size) -> Question? {
 
   var conditions = List<Condition>(), positions = List<Position>()
   for at, requirement in plan.requirements {
+    // So far, no other cell has made the site ineligible.
     invariant every done in 0..at { is_met_elsewhere(plan, entry, column, done) }
 
     if entry.columns.requirements[at] == column {
@@ -132,6 +133,7 @@ fn question_for(plan: Brief, entry: Entry, column: Size) -> Question? {
   }
 
   for at, wish in plan.wishes {
+    // Each wish so far has a position, which varies only if it reads the column.
     invariant positions.size == at and has_positions(plan, entry, column, positions)
 
     if entry.columns.wishes[at] == column and wish.goal is :figure(aim, step) {
