@@ -1,12 +1,5 @@
 # Notes
 
-## Open questions
-
-- How should `--site` offer a listed value that has a tab, another control character or a direction
-  mark inside it? The report prints those as U+FFFD, so that a file can't send the terminal commands.
-  Copied from the offer, that's another value, so rule 10 holds for it only as the wishes file
-  spells it.
-
 ## Rules that must always hold
 
 1. No site in the top layer is beaten by another eligible site. Each later layer is exactly the
@@ -21,7 +14,8 @@
 9. A cell that resembles a listed value gets a warning, and the ranking is what it would be without.
 10. With a value that `--site` offers in that cell, written as the offer writes it, a rerun has the
     site in Layer 1. With any other number or value, a blank aside, it doesn't. That goes for every
-    column that's worked out.
+    column that's worked out. A listed value with a control character or a direction mark in it is
+    offered with U+FFFD in that place, so for that one this holds as the wishes file spells it.
 11. Each loss, trade and tie that `--site` shows is real, and so is each "better" and "worse".
 12. If a file with marks or commas is ranked, it has the same layers and losses as it would without
     them.

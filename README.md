@@ -77,6 +77,10 @@ sites' figures that count (see "Figures in the sites file"). If there are none, 
 site's own figure, if it has one. A wish can't judge an ineligible site's figure if its mark isn't
 the other sites'.
 
+A tab, another control character or a direction mark inside a listed value is printed as U+FFFD, so
+that a file can't send commands to your terminal. Copy such a value from the wishes file, and not
+from the offer.
+
 A row that has just the header's names is still refused (see below), even if it got that way by an
 unlisted value or a figure that was offered.
 
