@@ -8,18 +8,35 @@ import ./spreadsheet
 const example_wishes: [u8] = embed "../example/warehouse.wishes"
 const example_sites: [u8] = embed "../example/sites.csv"
 
-// The files `wishes` and `sites` start as the example's, and `cheap` has one wish.
+const cheap = "wish cost: lowest price prefer cost"
+
+// The files `wishes` and `sites` start as the example's.
 fn with_tool(scene: fn()) {
-  scenarios.run(
-    main,
-    autostart: false,
-    files: [("cheap", "wish cost: lowest price prefer cost")],
-    () => {
-      write_file("wishes", example_wishes)
-      write_file("sites", example_sites)
-      scene()
-    },
-  )
+  scenarios.run(main, autostart: false, () => {
+    write_file("wishes", example_wishes)
+    write_file("sites", example_sites)
+    scene()
+  })
+}
+
+// Saves the wishes, and gives the sites on standard input.
+fn run_on(wishes: Str, sites: Str) -> CommandResult {
+  write_file("wishes", wishes)
+  run_command("wishes -", input: sites)
+}
+
+// Does the same with `--site`.
+fn run_for(site: Str, wishes: Str, sites: Str) -> CommandResult {
+  write_file("wishes", wishes)
+  run_command("wishes - --site '{site}'", input: sites)
+}
+
+// The lines below "Unbeaten if just one cell is set to", without their indent.
+fn offers_for(site: Str, wishes: Str, sites: Str) -> List<Text> {
+  result = run_for(site, wishes, sites)
+  (_, some(rest)) = result.stdout.cut_text("\nUnbeaten if just one cell is set to\n")
+    else panic("no offers were printed: {result.stderr}")
+  rest.lines().map(line => Text(line.trim_start()))
 }
 
 test "the example" with scenarios {
@@ -61,7 +78,7 @@ test "the example" with scenarios {
 
 test "having no eligible site is an answer" with scenarios {
   with_tool(() => {
-    expect run_command("cheap -", input: "site,price\n")
+    expect run_on(cheap, "site,price\n")
       == CommandResult { stdout: "Preference: cost\n\nNo site is eligible.\n" }
   })
 }
@@ -77,7 +94,7 @@ test "a warning goes to standard error" with scenarios {
 
 test "a name can't forge a line of the report" with scenarios {
   with_tool(() => {
-    expect run_command("cheap -", input: "site,price\n\"A\nLayer 2\u{1b}\",1\n").stdout
+    expect run_on(cheap, "site,price\n\"A\nLayer 2\u{1b}\",1\n").stdout
       == "Preference: cost\n\nLayer 1 (unbeaten)\n  A\u{fffd}Layer 2\u{fffd}: cost 1\n"
   })
 }
@@ -90,14 +107,14 @@ test "a mistake in a file exits with 1, and prints no ranking" with scenarios {
       stderr: "unbeaten: bad:2:8: no wish above this line is named `costs`\n",
     }
 
-    expect run_command("cheap -", input: "site,price\nA,1\nA,2\n,3\n") == CommandResult {
+    expect run_on(cheap, "site,price\nA,1\nA,2\n,3\n") == CommandResult {
       exit_code: 1,
       stderr: "unbeaten: standard input:3: `A` is already on line 2\n"
         + "unbeaten: standard input:4: this site has no name\n",
     }
 
     write_file("latin", [u8(0xe9)])
-    expect run_command("cheap latin")
+    expect run_command("wishes latin")
       == CommandResult { exit_code: 1, stderr: "unbeaten: latin: save this file as UTF-8 text\n" }
   })
 }
@@ -124,8 +141,8 @@ test "the whole report matches a plain model, in any order of rows" (seed: u32) 
   rules = sampler.rules()
   var lots = sampler.sound_lots(rules)
   with_tool(() => {
-    write_file("wishes", sampler.wishes_file(rules))
-    result = run_command("wishes -", input: sampler.sites_file(lots))
+    wishes = sampler.wishes_file(rules)
+    result = run_on(wishes, sampler.sites_file(lots))
     expect result.exit_code == 0
     expect result.stdout == model.report(rules, lots)
 
@@ -141,7 +158,7 @@ test "the whole report matches a plain model, in any order of rows" (seed: u32) 
     expect Set.of(warnings).size == warnings.size
 
     sampler.shuffle(edit lots)
-    expect run_command("wishes -", input: sampler.sites_file(lots)) == result
+    expect run_on(wishes, sampler.sites_file(lots)) == result
   })
 }
 
@@ -158,8 +175,7 @@ test "the rows that are refused are those that the model refuses" (seed: u32) wi
 
   if expected.is_empty() { return }
   with_tool(() => {
-    write_file("wishes", sampler.wishes_file(rules))
-    result = run_command("wishes -", input: sampler.sites_file(lots))
+    result = run_on(sampler.wishes_file(rules), sampler.sites_file(lots))
     expect result.exit_code == 1 and result.stdout == ""
     messages = result.stderr.lines()
     expect messages.size == expected.size
@@ -200,8 +216,7 @@ test "a second header is refused" with scenarios {
     "\u{feff}site,flood_zone,zoning\r\nMarsh,AE,M1\r\n\u{feff}Site, Zoning ,FLOOD_ZONE\r\nOrchard,R1,X\r\n",
   )
   with_tool(() => {
-    write_file("wishes", no_figures)
-    expect run_command("wishes -", input: sites) == CommandResult {
+    expect run_on(no_figures, sites) == CommandResult {
       exit_code: 1,
       stderr: "unbeaten: standard input:3: this row repeats the header\n",
     }
@@ -210,18 +225,11 @@ test "a second header is refused" with scenarios {
 
 test "a site that's merely called Site is ranked" with scenarios {
   with_tool(() => {
-    write_file("wishes", no_figures)
-    expect run_command("wishes -", input: "site,flood_zone,zoning\nMarsh,AE,M1\nSite,X,R1\n")
-      == CommandResult {
-        stdout: "Preference: flood and zoning\n\nLayer 1 (unbeaten)\n"
-          + "  Marsh: flood AE, zoning M1\n  Site: flood X, zoning R1\n",
-      }
+    expect run_on(no_figures, "site,flood_zone,zoning\nMarsh,AE,M1\nSite,X,R1\n") == CommandResult {
+      stdout: "Preference: flood and zoning\n\nLayer 1 (unbeaten)\n"
+        + "  Marsh: flood AE, zoning M1\n  Site: flood X, zoning R1\n",
+    }
   })
-}
-
-fn run_on(wishes: Str, sites: Str) -> CommandResult {
-  write_file("wishes", wishes)
-  run_command("wishes -", input: sites)
 }
 
 const dry_and_cheap = "require flood_zone is not AE\nwish price: lowest price\nprefer price\n"
@@ -308,11 +316,6 @@ test "a file that's refused gets no warnings" with scenarios {
   })
 }
 
-fn run_for(site: Str, wishes: Str, sites: Str) -> CommandResult {
-  write_file("wishes", wishes)
-  run_command("wishes - --site '{site}'", input: sites)
-}
-
 test "--site matches a name whatever its case, and shows the report's line for it" with scenarios {
   with_tool(() => {
     expect run_command("wishes sites --site ' kiln LANE'").stdout.starts_with(
@@ -374,14 +377,6 @@ test "one site's rivals match a plain model, in any order of rows" (seed: u32) w
       expect result.stdout.starts_with(model.one_site(rules, lots, lot) + "\nUnbeaten if")
     }
   })
-}
-
-// The lines below "Unbeaten if just one cell is set to", without their indent.
-fn offers_for(site: Str, wishes: Str, sites: Str) -> List<Text> {
-  result = run_for(site, wishes, sites)
-  (_, some(rest)) = result.stdout.cut_text("\nUnbeaten if just one cell is set to\n")
-    else panic("no offers were printed: {result.stderr}")
-  rest.lines().map(line => Text(line.trim_start()))
 }
 
 test "values are offered once each, as first spelled, in byte order" with scenarios {
@@ -752,15 +747,15 @@ test "a rerun has the site in Layer 1 exactly if the cell was offered" (seed: u3
 test "a range holds only the figures that a cell may have" with scenarios {
   top = "99999999999999999.99999999999999999999"
   next = "1.00000000000000000001"
-  cheap = "wish w: lowest x prefer w"
+  low_x = "wish w: lowest x prefer w"
   with_tool(() => {
     sites = "site,x\nA,1\n"
-    expect offers_for("A", "require x above 1 require x below {next} {cheap}", sites)
+    expect offers_for("A", "require x above 1 require x below {next} {low_x}", sites)
       == ["x: nothing will do"]
-    expect offers_for("A", "require x above 1 require x at most {next} {cheap}", sites)
+    expect offers_for("A", "require x above 1 require x at most {next} {low_x}", sites)
       == ["x: exactly {next}"]
-    expect offers_for("A", "require x above {top} {cheap}", sites) == ["x: nothing will do"]
-    expect offers_for("A", "require x below {next} {cheap}", sites) == ["x: below {next}"]
+    expect offers_for("A", "require x above {top} {low_x}", sites) == ["x: nothing will do"]
+    expect offers_for("A", "require x below {next} {low_x}", sites) == ["x: below {next}"]
     expect offers_for(
       "A",
       "wish w: x around {top} in steps of {top} prefer w",
@@ -1000,10 +995,10 @@ test "a site's mark is held only against the others that are checked" with scena
 }
 
 test "an offered figure can be typed in as it is" with scenarios {
-  cheap = "wish price: lowest price prefer price"
+  wishes = "wish price: lowest price prefer price"
   with_tool(() => {
-    expect offers_for("B", cheap, "site,price\nA,$5\nB,$7\n") == ["price: at most $5"]
-    expect run_on(cheap, "site,price\nA,$5\nB,$5\n") == CommandResult {
+    expect offers_for("B", wishes, "site,price\nA,$5\nB,$7\n") == ["price: at most $5"]
+    expect run_on(wishes, "site,price\nA,$5\nB,$5\n") == CommandResult {
       stdout: "Preference: price\n\nLayer 1 (unbeaten)\n  A: price $5\n  B: price $5\n",
     }
   })
