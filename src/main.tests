@@ -1,9 +1,5 @@
 // These tests run the real main on a simulated machine.
 import server/scenarios { CommandResult, run_command, start_command, write_file }
-import ./model
-import ./number
-import ./samples { Sampler }
-import ./spreadsheet
 
 const example_wishes: [u8] = embed "../example/warehouse.wishes"
 const example_sites: [u8] = embed "../example/sites.csv"
@@ -11,7 +7,7 @@ const example_sites: [u8] = embed "../example/sites.csv"
 const cheap = "wish cost: lowest price prefer cost"
 
 // The files `wishes` and `sites` start as the example's.
-fn with_tool(scene: fn()) {
+pub fn with_tool(scene: fn()) {
   scenarios.run(main, autostart: false, () => {
     write_file("wishes", example_wishes)
     write_file("sites", example_sites)
@@ -20,19 +16,19 @@ fn with_tool(scene: fn()) {
 }
 
 // Saves the wishes, and gives the sites on standard input.
-fn run_on(wishes: Str, sites: Str) -> CommandResult {
+pub fn run_on(wishes: Str, sites: Str) -> CommandResult {
   write_file("wishes", wishes)
   run_command("wishes -", input: sites)
 }
 
 // Does the same with `--site`.
-fn run_for(site: Str, wishes: Str, sites: Str) -> CommandResult {
+pub fn run_for(site: Str, wishes: Str, sites: Str) -> CommandResult {
   write_file("wishes", wishes)
   run_command("wishes - --site '{site}'", input: sites)
 }
 
 // The lines below "Unbeaten if just one cell is set to", without their indent.
-fn offers_for(site: Str, wishes: Str, sites: Str) -> List<Text> {
+pub fn offers_for(site: Str, wishes: Str, sites: Str) -> List<Text> {
   result = run_for(site, wishes, sites)
   (_, some(rest)) = result.stdout.cut_text("\nUnbeaten if just one cell is set to\n")
     else panic("no offers were printed: {result.stderr}")
@@ -133,77 +129,6 @@ test "a reader that goes away ends the tool with 141" with scenarios {
     process = start_command("wishes sites")
     process.close_output()
     expect process.wait_for_exit(1m) == 141
-  })
-}
-
-test "the whole report matches a plain model, in any order of rows" (seed: u32) with scenarios {
-  var sampler = Sampler(seed)
-  rules = sampler.rules()
-  var lots = sampler.sound_lots(rules)
-  with_tool(() => {
-    wishes = sampler.wishes_file(rules)
-    result = run_on(wishes, sampler.sites_file(lots))
-    expect result.exit_code == 0
-    expect result.stdout == model.report(rules, lots)
-
-    // The model doesn't keep the case that a column or a value was written in.
-    warnings = result.stderr.lines()
-    expected = model.lookalikes(rules, lots).map(((column, cell, label)) => {
-      "{samples.columns[column]} `{cell}` resembles `{label}`, but doesn't match it"
-    })
-
-    expect Set.of(
-      warnings.filter(line => not line.contains("no site has")).map(line => line.lower_ascii())
-    ) == Set.of(expected.map(line => "unbeaten: warning: {line.lower_ascii()}"))
-    expect Set.of(warnings).size == warnings.size
-
-    sampler.shuffle(edit lots)
-    expect run_on(wishes, sampler.sites_file(lots)) == result
-  })
-}
-
-test "the rows that are refused are those that the model refuses" (seed: u32) with scenarios {
-  var sampler = Sampler(seed)
-  rules = sampler.rules()
-  lots = sampler.lots()
-  var expected = List<Text>()
-  for at, lot in lots {
-    if model.is_refused(rules, lot) {
-      expected.push("unbeaten: standard input:{at + 2}: {lot.name}: ")
-    }
-  }
-
-  if expected.is_empty() { return }
-  with_tool(() => {
-    result = run_on(sampler.wishes_file(rules), sampler.sites_file(lots))
-    expect result.exit_code == 1 and result.stdout == ""
-    messages = result.stderr.lines()
-    expect messages.size == expected.size
-    for at, start in expected { expect messages[at].starts_with(start) }
-  })
-}
-
-test "the columns that are mixed are those that the model finds" (seed: u32) with scenarios {
-  var sampler = Sampler(seed)
-  rules = sampler.rules()
-  var lots = sampler.sound_lots(rules)
-  sampler.slip(rules, edit lots, may_mix: true)
-  var expected = List<Text>()
-  for column, name in samples.columns {
-    figures = model.checked_figures(rules, lots, column)
-    odd = figures.first_where(cell => cell.mark != figures[0].mark) else continue
-    expected.push("{name} is `{odd.written}` here, but `{figures[0].written}` on line")
-  }
-
-  with_tool(() => {
-    result = run_on(sampler.wishes_file(rules), sampler.sites_file(lots))
-    if expected.is_empty() {
-      expect result.stdout == model.report(rules, lots)
-    } else {
-      expect result.exit_code == 1 and result.stdout == ""
-      expect result.stderr.lines().size == expected.size
-      for mistake in expected { expect result.stderr.contains(mistake) }
-    }
   })
 }
 
@@ -361,21 +286,6 @@ test "the wishes that can't judge an ineligible site are listed as they're decla
       "  A misses flood is not AE (has AE)",
       "    can't be judged on size (has TBD), zone (has R1), price (has blank)",
     ]
-  })
-}
-
-test "one site's rivals match a plain model, in any order of rows" (seed: u32) with scenarios {
-  var sampler = Sampler(seed)
-  rules = sampler.rules()
-  var lots = sampler.sound_lots(rules)
-  with_tool(() => {
-    wishes = sampler.wishes_file(rules)
-    for lot in copy lots.first_items(3) {
-      sampler.shuffle(edit lots)
-      result = run_for(lot.name, wishes, sampler.sites_file(lots))
-      expect result.exit_code == 0
-      expect result.stdout.starts_with(model.one_site(rules, lots, lot) + "\nUnbeaten if")
-    }
   })
 }
 
@@ -622,125 +532,6 @@ test "a column that's read as figures and as values isn't worked out" with scena
     """
   with_tool(() => {
     expect run_for("Lark", wishes, sites) == CommandResult { stdout: expected }
-  })
-}
-
-// A few lots, so that there's often something to offer.
-fn few_lots(edit sampler: Sampler, rules: model.Rules) -> List<model.Lot> {
-  copy sampler.sound_lots(rules).first_items(7)
-}
-
-test "the offers match a plain model, in any order of rows and columns" (seed: u32) with scenarios {
-  var sampler = Sampler.coarse(seed)
-  rules = sampler.rules()
-  var lots = few_lots(edit sampler, rules)
-  with_tool(() => {
-    wishes = sampler.wishes_file(rules)
-    for lot in copy lots.first_items(3) {
-      sampler.shuffle(edit lots)
-      sites = sampler.sites_file(lots)
-      var expected = List<Text>()
-      for written in sites.lines()[0].split(',') {
-        name = written.trim().trim_chars("\"")
-        column = samples.columns.find(name) else continue
-        if not model.is_read(rules, column) { continue }
-        offer = if samples.has_figures(column) {
-          model.offered_figures(rules, lots, lot, column, sampler.power)
-        } else {
-          model.offered_values(rules, lots, lot, column)
-        }
-
-        expected.push("{name}: {offer}")
-      }
-
-      expect offers_for(lot.name, wishes, sites) == expected
-    }
-  })
-}
-
-// Reads an offer of figures as its user would.
-fn has_figure(offer: Str, figure: i128) -> Bool {
-  offer.split_text(", or ").any(range => range.split_text(" and ").all(end => {
-    (words, some(last)) = end.cut_last(' ') else panic("`{end}` has only one word")
-    match words {
-      "any" | "any figure in" => true
-      "nothing will" => false
-      "exactly" => figure == spreadsheet.parse(last)
-      "at least" => figure >= spreadsheet.parse(last)
-      "at most" => figure <= spreadsheet.parse(last)
-      "above" => figure > spreadsheet.parse(last)
-      "below" => figure < spreadsheet.parse(last)
-      else => panic("`{end}` isn't the end of a range")
-    }
-  }))
-}
-
-// Returns some values, and whether an offer takes each in.
-fn values_to_try(offer: Str, wishes: Str, column: Size) -> List<(Text, Bool)> {
-  choices = offer.split_text(", or ").map(choice => choice.upper_ascii())
-  lines = wishes.upper_ascii()
-    .replace(",", "")
-    .lines()
-    .map(line => "{line} ")
-    .filter(line => line.contains(" {samples.columns[column].upper_ascii()} IS "))
-  (samples.labels + ["R9"]).map(label => {
-    is_listed = lines.any(line => line.contains(" {label} "))
-    (label, choices.has(if is_listed { label } else { "ANY UNLISTED VALUE" }))
-  })
-}
-
-// Returns some figures, and whether an offer takes each in. They're those in the offer and in the
-// column's cells, the nearest on either side of each, and the extremes. The offer's own are copied
-// as they're printed, and the rest get the mark that it shows.
-fn figures_to_try(offer: Str, cells: [Text], others_mark: Str) -> List<(Text, Bool)> {
-  printed = offer.words()
-    .map(word => Text(word.trim_suffix(",")))
-    .filter(word => spreadsheet.is_figure(word))
-  var figures: List<i128> = [-number.largest, number.largest]
-  for word in printed + cells {
-    figure = spreadsheet.parse(word) catch number.Problem(_) { continue }
-    figures += [figure - 1, figure, figure + 1]
-  }
-
-  // An empty offer shows no mark, so it's tried with the one that has the best chance.
-  shown = samples.marks.last_where(mark => offer.contains(mark)) else ""
-  mark = if offer == "nothing will do" { others_mark } else { shown }
-  marked = figures
-    .filter_map(figure => number.Number.of(figure))
-    .map(figure => samples.marked(number.plain_text(figure), mark))
-  Set.of(printed + marked).keys().map(cell => (cell, has_figure(offer, spreadsheet.parse(cell))))
-}
-
-test "a rerun has the site in Layer 1 exactly if the cell was offered" (seed: u32) with scenarios {
-  var sampler = Sampler(seed)
-  rules = sampler.rules()
-  var lots = few_lots(edit sampler, rules)
-
-  // A site that's drawn at random is seldom offered much, so an unbeaten one is tried as well.
-  if each(false, true) {
-    lots.swap(0, lots.find_where(lot => model.is_unbeaten(rules, lot, lots)) else return)
-  }
-
-  site = lots.first() else return
-  with_tool(() => {
-    wishes = sampler.wishes_file(rules)
-    for line in offers_for(site.name, wishes, sampler.sites_file(lots)) {
-      (name, some(offer)) = line.cut_text(": ") else panic("each line names a column")
-      column = samples.columns.find(name) else panic("it's one of the sample's")
-      others_mark = model.checked_figures(rules, lots[1..], column).first()?.mark else ""
-      tries = if samples.has_figures(column) {
-        figures_to_try(offer, lots.map(lot => lot.cells[column].written), others_mark)
-      } else {
-        values_to_try(offer, wishes, column)
-      }
-
-      for (cell, is_offered) in tries {
-        var changed = copy lots
-        changed[0].cells[column].written = cell
-        (top, _) = run_on(wishes, sampler.sites_file(changed)).stdout.cut_text("\nLayer 2")
-        expect (cell, top.contains("\n  {site.name}: ")) == (cell, is_offered)
-      }
-    }
   })
 }
 
@@ -991,16 +782,6 @@ test "a site's mark is held only against the others that are checked" with scena
 
     // A requirement checks Ash's price, but then it checks Cedar's too.
     expect run_for("Cedar", "require price above 0 {large_and_cheap}", sites).exit_code == 1
-  })
-}
-
-test "an offered figure can be typed in as it is" with scenarios {
-  wishes = "wish price: lowest price prefer price"
-  with_tool(() => {
-    expect offers_for("B", wishes, "site,price\nA,$5\nB,$7\n") == ["price: at most $5"]
-    expect run_on(wishes, "site,price\nA,$5\nB,$5\n") == CommandResult {
-      stdout: "Preference: price\n\nLayer 1 (unbeaten)\n  A: price $5\n  B: price $5\n",
-    }
   })
 }
 

@@ -1,6 +1,6 @@
 // A slow, plain version of the whole program, written from SPEC.md, README.md and NOTES.md. It
-// calls none of the program's code. main.tests compares the two on the random cases of
-// samples.tests.
+// calls none of the program's code. end_to_end/against_model.tests compares the two on the random
+// cases of samples.tests.
 
 // A figure is a count of some unit, such as a hundredth, which is the same throughout a case.
 // A label is in capitals.

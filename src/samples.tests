@@ -204,6 +204,11 @@ pub fn Sampler.sound_lots(edit self, rules: Rules) -> List<Lot> {
   lots
 }
 
+// A few lots, so that there's often something to offer.
+pub fn Sampler.few_lots(edit self, rules: Rules) -> List<Lot> {
+  copy @sound_lots(rules).first_items(7)
+}
+
 pub fn Sampler.shuffle(edit self, edit lots: List<Lot>) { @rng.shuffle(edit lots) }
 
 // `and` binds more tightly than `then`, so only some of the parentheses are needed.
