@@ -147,6 +147,26 @@ test "--site doesn't compare an ineligible site's euros with dollars" with scena
   })
 }
 
+test "an ineligible site's euros can't be judged in a row below the dollars" with scenarios {
+  wishes = "require acres at least 15\nwish price: lowest price\nprefer price\n"
+  sites = "site,acres,price\nAsh,20,\"$1,000,000\"\nCedar,6,\"€900,000\"\n"
+  expected = """
+    Preference: price
+
+    Not eligible
+      Cedar misses acres at least 15 (has 6)
+        can't be judged on price (has €900,000)
+
+    Unbeaten if just one cell is set to
+      acres: nothing will do
+      price: nothing will do
+
+    """
+  with_tool(() => {
+    expect run_for("Cedar", wishes, sites) == CommandResult { stdout: expected }
+  })
+}
+
 test "a site's mark is held only against the others that are checked" with scenarios {
   sites = "site,acres,zone,price\nAsh,7,M1,$1\nBirch,20,M1,\nCedar,6,M1,€9\n"
   with_tool(() => {

@@ -138,6 +138,27 @@ test "values are offered once each, as first spelled, in byte order" with scenar
   })
 }
 
+test "a tab in a listed value is offered as U+FFFD" with scenarios {
+  wishes = "require zone is not R1\n"
+    + "wish zone: zone is Zone, \"heavy\tuse\", m2 over M1 over others\n"
+    + "wish tidy: zone is M2, \"HEAVY\tUSE\", zone\n"
+    + "prefer zone then tidy\n"
+  sites = "site,zone\nSite,R1\nAsh,M2\nBirch,M1\nCedar,Heavy\tUse\nDune,zone\n"
+  expected = """
+    Preference: zone then tidy
+
+    Not eligible
+      Site misses zone is not R1 (has R1)
+
+    Unbeaten if just one cell is set to
+      zone: heavy\u{fffd}use, or m2
+
+    """
+  with_tool(() => {
+    expect run_for("Site", wishes, sites) == CommandResult { stdout: expected }
+  })
+}
+
 test "a value that would get the file refused isn't offered" with scenarios {
   with_tool(() => {
     // The wish has no place for C3, or for an unlisted value.

@@ -1,6 +1,6 @@
 // A row that repeats the header, as when two files were joined.
 import server/scenarios { CommandResult }
-import ../main { run_on, with_tool }
+import ../main { cheap, run_on, with_tool }
 
 const no_figures =
   "wish flood: flood_zone is not AE\nwish zoning: zoning is not R1\nprefer flood and zoning\n"
@@ -24,6 +24,32 @@ test "a second header is refused after two byte order marks" with scenarios {
     expect run_on("wish dry: flood is not AE\nprefer dry\n", sites) == CommandResult {
       exit_code: 1,
       stderr: "unbeaten: standard input:3: this row repeats the header\n",
+    }
+  })
+}
+
+test "a second header may have a quote after its byte order marks" with scenarios {
+  sites = "\u{feff}\"site\",\"price\"\r\nAsh,5\r\n\u{feff}\u{feff}\"price\",\"site\"\r\n7,Birch\r\n"
+  with_tool(() => {
+    expect run_on(cheap, sites) == CommandResult {
+      exit_code: 1,
+      stderr: "unbeaten: standard input:3: this row repeats the header\n"
+        + "unbeaten: standard input:4: 7: price is `Birch`, "
+        + "which isn't a plain number, such as 1250000 or -0.75\n",
+    }
+  })
+}
+
+test "such a quote is invalid CSV in a site's row, or if no rows can be checked" with scenarios {
+  sites = each(
+    "site,price\nAsh,5\n\u{feff}\"Birch\",7\nsite,price\n",
+    "site,cost\nAsh,5\n\u{feff}\"site\",cost\n",
+    "site,price\nAsh,5\n\u{feff}\"site\",price\nBirch,\"7\n",
+  )
+  with_tool(() => {
+    expect run_on(cheap, sites) == CommandResult {
+      exit_code: 1,
+      stderr: "unbeaten: standard input:3: an unquoted cell contains a quote\n",
     }
   })
 }
