@@ -1,14 +1,15 @@
 // Reads the candidate sites from CSV, and sets aside those that miss a requirement.
 import csv
-import system
 import unicode
 import ./bom
 import ./brief { Brief, Requirement, Wish }
 import ./goal { Label }
+import ./header { Header, is_second_header }
 import ./lookalike
 import ./number
 import ./preference { Profile, Standing }
 import ./ranking { Site }
+import ./sheet { Problem, Row, Sheet, have_same_rows, read_sheet }
 import ./spreadsheet { Mark, mark_of }
 
 part marks, proofs/candidates
@@ -18,12 +19,7 @@ pub data Excluded { name: Text, unmet: List<Unmet> }
 
 // One site's whole row, with what it takes to judge that again. `others_marks` has the mark of the
 // other sites' checked figures, for each column.
-pub data Entry {
-  header: List<Label>,
-  columns: Columns,
-  cells: List<Text>,
-  others_marks: List<Mark?>,
-}
+pub data Entry { header: Header, columns: Columns, cells: List<Text>, others_marks: List<Mark?> }
 
 // `excluded` is in order of name. `chosen` is the site that was asked for by name, if there is one.
 pub data Candidates {
@@ -33,103 +29,11 @@ pub data Candidates {
   chosen: Entry? = none,
 }
 
-pub data Problem { line: Int, message: Text }
-
 // This has every problem that was found, so that they can be fixed in one go.
 pub data BadSites { problems: List<Problem> }
 
-type Row { line: Int, cells: List<Text> }
-
-// `header_keys` is what a second header is recognized by.
-type Sheet { header_line: Int, header: List<Label>, header_keys: List<Text>, rows: List<Row> }
-  claim @header_keys == @header.map(name => unmarked_key(name.text))
-
 fn one_problem(line: Int, message: Str) -> BadSites {
   BadSites { problems: [Problem { line, message }] }
-}
-
-// As RFC 4180 defines it, except that LF also ends a line, and that rows may differ in length.
-spec fn is_valid_csv(text: Str) -> Bool {
-  csv.is_table(csv.without_bom(bom.skip(text), true), ',', system.no_limit)
-}
-
-// Returns every row of the file, whatever its length. A named reader would stop at the first row of
-// the wrong length, even a blank one, and would refuse any repeated column.
-fn read_rows(text: Str) -> List<Row> {
-  claim succeeds == is_valid_csv(text)
-
-  spec records = csv.table_of(csv.without_bom(bom.skip(text), true), ',')
-  claim if succeeds {
-    result.size == records.size and every at, row in result { row.cells == records[at] }
-  }
-
-  var reader = csv.reader(bom.skip(text), ','), rows = List<Row>()
-  while reader.next() { rows.push(Row { line: reader.line, cells: reader.row }) }
-  rows
-}
-
-fn Row.trimmed(self) -> Row {
-  claim result.cells.size == @cells.size
-  claim every at, cell in @cells { result.cells[at] == unicode.trim(cell) }
-
-  Row { line: @line, cells: @cells.map(cell => Text(unicode.trim(cell))) }
-}
-
-// Trims every cell, and drops the rows that have nothing left.
-fn without_blanks(take rows: List<Row>) -> List<Row> {
-  claim result
-    == (old rows).map(row => row.trimmed()).filter(row => any cell in row.cells { cell != "" })
-
-  for edit row in rows { row = row.trimmed() }
-  rows.retain(row => row.cells.any(cell => not cell.is_empty()))
-  rows
-}
-
-spec fn is_header(header: [Label], first: Row?) -> Bool {
-  row = first else return header.is_empty()
-  header.size == row.cells.size and every at, name in row.cells {
-    header[at].text == name and header[at].key == unicode.name_key(name)
-  }
-}
-
-fn read_sheet(text: Str) -> Sheet {
-  // Valid CSV is never refused here, whatever its cells hold.
-  claim succeeds == is_valid_csv(text)
-
-  // Blank rows count for nothing, wherever they are. The first of the others is the header, and the
-  // rest are all kept.
-  claim if succeeds and read_rows(text) returns all {
-    filled = without_blanks(all)
-    result.rows == filled[min(1, filled.size)..] and is_header(result.header, filled.first())
-  }
-
-  var rows = without_blanks(read_rows(text))
-  if rows.is_empty() {
-    return Sheet { header_line: 1, header: [], header_keys: [], rows }
-  }
-
-  first = rows.remove(0)
-  header = first.cells.map(name => Label(name))
-  header_keys = header.map(name => unmarked_key(name.text))
-  Sheet { header_line: first.line, header, header_keys, rows }
-}
-
-// Each file that was joined on may have brought byte order marks with it.
-fn unmarked_key(name: Str) -> Text {
-  unicode.name_key(unicode.split_prefix_where(name, char => bom.is_bom(char) or char.is_space()).1)
-}
-
-// Whether a row has just the header's names, in any order.
-spec fn is_second_header(header: [Label], row: [Text]) -> Bool {
-  is_permutation(row.map(cell => unmarked_key(cell)), header.map(name => unmarked_key(name.text)))
-}
-
-fn has_same_keys(row: [Text], keys: [Text]) -> Bool {
-  claim result == is_permutation(row.map(cell => unmarked_key(cell)), keys)
-
-  // The first test is only for speed. It nearly always stops at the first cell.
-  row.all(cell => keys.has(unmarked_key(cell)))
-    and row.map(cell => unmarked_key(cell)).sorted() == keys.sorted()
 }
 
 fn second_header(line: Int) -> Problem { Problem { line, message: "this row repeats the header" } }
@@ -162,12 +66,12 @@ fn find_column(header: [Label], wanted: Label) -> Size {
 
 // A value that no site has may be a typo, and so may a cell that only resembles a value. Either
 // would quietly let the wrong sites through.
-fn Sheet.label_warnings(self, column: Label, at: Size, labels: [Label]) -> List<Text> {
-  claim every row in @rows {
+fn label_warnings(sheet: Sheet, column: Label, at: Size, labels: [Label]) -> List<Text> {
+  claim every row in sheet.rows {
     lookalike.is_warned_of(column, row.cells.get(at) else "", labels, result)
   }
 
-  cells = @rows.map(row => row.cells[at])
+  cells = sheet.rows.map(row => row.cells[at])
   seen = Set.of(cells.map(cell => Label(cell).key))
   unseen = labels
     .filter(label => not seen.has(label.key))
@@ -203,32 +107,32 @@ spec fn warns_of(plan: Brief, columns: Columns, row: [Text], told: [Text]) -> Bo
     and warns_for_wishes(plan.wishes, columns, row, told)
 }
 
-fn Sheet.warnings(self, plan: Brief, columns: Columns) -> List<Text> {
-  claim every row in @rows { warns_of(plan, columns, row.cells, result) }
+fn warnings_for(sheet: Sheet, plan: Brief, columns: Columns) -> List<Text> {
+  claim every row in sheet.rows { warns_of(plan, columns, row.cells, result) }
 
   var warnings = List<Text>()
   for at, requirement in plan.requirements {
-    invariant every row in @rows {
+    invariant every row in sheet.rows {
       warns_for_requirements(plan.requirements[..at], columns, row.cells, warnings)
     }
 
     if requirement.condition is :one_of(labels) | :none_of(labels) {
-      warnings.extend(@label_warnings(requirement.column, columns.requirements[at], labels))
+      warnings.extend(label_warnings(sheet, requirement.column, columns.requirements[at], labels))
     }
   }
 
   for at, wish in plan.wishes {
-    invariant every row in @rows {
+    invariant every row in sheet.rows {
       warns_for_requirements(plan.requirements, columns, row.cells, warnings)
     }
 
-    invariant every row in @rows {
+    invariant every row in sheet.rows {
       warns_for_wishes(plan.wishes[..at], columns, row.cells, warnings)
     }
 
     if wish.goal is :label(tiers) {
       labels = tiers.listed.flat_map(tier => tier)
-      warnings.extend(@label_warnings(wish.column, columns.wishes[at], labels))
+      warnings.extend(label_warnings(sheet, wish.column, columns.wishes[at], labels))
     }
   }
 
@@ -427,7 +331,7 @@ spec fn are_sound(plan: Brief, columns: Columns, sheet: Sheet, count: Int) -> Bo
   opaque
   count <= sheet.rows.size and every at in 0..count {
     row = sheet.rows[at]
-    row.cells.size == sheet.header.size
+    row.cells.size == sheet.header.names.size
       and not is_second_header(sheet.header, row.cells)
       and not name_of(columns, row.cells).is_empty()
       and (every earlier in 0..at {
@@ -489,12 +393,12 @@ fn screen(plan: Brief, columns: Columns, sheet: Sheet) -> Candidates {
 
     invariant if problems.is_empty() { accounts_for(plan, columns, sheet.rows[..at], found) }
 
-    if cells.size != sheet.header.size {
+    if cells.size != sheet.header.names.size {
       problems.push(Problem { line, message: "{csv.ErrorKind.wrong_cell_count.message()}" })
       continue
     }
 
-    if has_same_keys(cells, sheet.header_keys) {
+    if sheet.header.is_repeated_by(cells) {
       problems.push(second_header(line))
       continue
     }
@@ -521,7 +425,7 @@ fn screen(plan: Brief, columns: Columns, sheet: Sheet) -> Candidates {
     }
   }
 
-  problems.extend(sheet.mixed_columns(plan, columns))
+  problems.extend(mixed_columns(sheet, plan, columns))
   if not problems.is_empty() { fail BadSites { problems } }
   found.excluded.sort_by(site => site.name[..])
   found
@@ -534,7 +438,7 @@ fn invalid_csv(text: Str, plan: Brief, mistake: csv.ParseError) -> BadSites {
     .map(line => if bom.skip(line).starts_with("\"") { bom.skip(line) } else { line })
   {
     sheet = read_sheet(lines.join("\n"))
-    _ = screen(plan, find_columns(sheet.header, plan), sheet)
+    _ = screen(plan, find_columns(sheet.header.names, plan), sheet)
   } catch e {
     if e is BadSites(bad) and bad.problems.has(second_header(mistake.line)) { return bad }
   }
@@ -542,21 +446,25 @@ fn invalid_csv(text: Str, plan: Brief, mistake: csv.ParseError) -> BadSites {
   one_problem(mistake.line, "{mistake.kind.message()}")
 }
 
-fn Sheet.entry(self, plan: Brief, columns: Columns, name: Label) -> Entry? {
+fn find_entry(sheet: Sheet, plan: Brief, columns: Columns, name: Label) -> Entry? {
   claim if result is some(entry) {
-    entry.header == @header and entry.columns == columns and any row in @rows {
+    entry.header == sheet.header and entry.columns == columns and any row in sheet.rows {
       row.cells == entry.cells and name_key_of(columns, row) == name.key
     }
   } else {
-    every row in @rows { name_key_of(columns, row) != name.key }
+    every row in sheet.rows { name_key_of(columns, row) != name.key }
   }
 
-  claim if has_only_sites(self) and result is some(entry) { has_others_marks(plan, @rows, entry) }
+  claim if has_only_sites(sheet) and result is some(entry) {
+    has_others_marks(plan, sheet.rows, entry)
+  }
 
-  row = try @rows.first_where(row => Label(row.cells[columns.name]).key == name.key)
-  others_marks =
-    List.filled_by(@header.size, at => @others_mark(plan, columns, at, row.cells[columns.name]))
-  Entry { header: @header, columns, cells: row.cells, others_marks }
+  row = try sheet.rows.first_where(row => Label(row.cells[columns.name]).key == name.key)
+  others_marks = List.filled_by(
+    sheet.header.names.size,
+    at => others_mark(sheet, plan, columns, at, row.cells[columns.name]),
+  )
+  Entry { header: sheet.header, columns, cells: row.cells, others_marks }
 }
 
 pub fn Entry.name(self) -> Str { @cells[@columns.name] }
@@ -625,14 +533,14 @@ pub fn Entry.profile(self, plan: Brief) -> Profile? {
 pub fn Entry.repeats_header(self) -> Bool {
   claim result == is_second_header(@header, @cells)
 
-  has_same_keys(@cells, @header.map(name => unmarked_key(name.text)))
+  @header.is_repeated_by(@cells)
 }
 
 pub fn read(text: Str, plan: Brief, chosen_name: Text? = none) -> Candidates {
   // Valid CSV is refused only for a missing or repeated column, an unsound row or mixed marks.
   claim succeeds
     == (read_sheet(text) returns sheet
-      and find_columns(sheet.header, plan) returns columns
+      and find_columns(sheet.header.names, plan) returns columns
       and are_sound(plan, columns, sheet, sheet.rows.size)
       and marks_agree(plan, columns, sheet))
   claim if succeeds {
@@ -641,14 +549,14 @@ pub fn read(text: Str, plan: Brief, chosen_name: Text? = none) -> Candidates {
 
   claim if succeeds {
     read_sheet(text) returns sheet
-      and find_columns(sheet.header, plan) returns columns
+      and find_columns(sheet.header.names, plan) returns columns
       and accounts_for(plan, columns, sheet.rows, result)
   }
 
   // The chosen site is the row with that name, and there's none only if no row has it.
   claim if succeeds
       and read_sheet(text) returns sheet
-      and find_columns(sheet.header, plan) returns columns
+      and find_columns(sheet.header.names, plan) returns columns
       and chosen_name is some(name) {
     if result.chosen is some(entry) {
       entry.header == sheet.header and entry.columns == columns and any row in sheet.rows {
@@ -669,7 +577,7 @@ pub fn read(text: Str, plan: Brief, chosen_name: Text? = none) -> Candidates {
   // No lookalike goes unmentioned, whether its site is eligible or not.
   claim if succeeds
       and read_sheet(text) returns sheet
-      and find_columns(sheet.header, plan) returns columns {
+      and find_columns(sheet.header.names, plan) returns columns {
     every row in sheet.rows { warns_of(plan, columns, row.cells, result.warnings) }
   }
 
@@ -683,22 +591,14 @@ pub fn read(text: Str, plan: Brief, chosen_name: Text? = none) -> Candidates {
   }
 
   sheet = read_sheet(text) catch e { fail invalid_csv(text, plan, e) }
-  columns = find_columns(sheet.header, plan) catch e {
+  columns = find_columns(sheet.header.names, plan) catch e {
     fail one_problem(sheet.header_line, e.message)
   }
 
   var found = screen(plan, columns, sheet)
-  found.warnings = sheet.warnings(plan, columns)
-  if chosen_name is some(name) { found.chosen = sheet.entry(plan, columns, Label(name)) }
+  found.warnings = warnings_for(sheet, plan, columns)
+  if chosen_name is some(name) { found.chosen = find_entry(sheet, plan, columns, Label(name)) }
   found
-}
-
-// Whether two files have the same header and the same rows, in any order.
-pub spec fn have_same_rows(one: Str, other: Str) -> Bool {
-  read_sheet(one) returns a
-    and read_sheet(other) returns b
-    and a.header == b.header
-    and is_permutation(a.rows.map(row => row.cells), b.rows.map(row => row.cells))
 }
 
 // Reordering the rows doesn't get a file refused.
@@ -709,9 +609,9 @@ pub proof fn row_order_is_never_refused(plan: Brief, one: Str, other: Str) {
   if read(one, plan) succeeds
       and read_sheet(one) returns a_sheet
       and read_sheet(other) returns b_sheet
-      and find_columns(a_sheet.header, plan) returns columns {
+      and find_columns(a_sheet.header.names, plan) returns columns {
     // The other file has the same columns, and its rows are as sound.
-    prove find_columns(b_sheet.header, plan) returns same and same == columns
+    prove find_columns(b_sheet.header.names, plan) returns same and same == columns
     has_each_row(b_sheet.rows, a_sheet.rows)
     stays_sound(plan, columns, a_sheet, b_sheet)
   }
@@ -728,7 +628,7 @@ pub proof fn row_order_is_ignored(plan: Brief, one: Str, other: Str) {
       and read(other, plan) returns b
       and read_sheet(one) returns a_sheet
       and read_sheet(other) returns b_sheet
-      and find_columns(a_sheet.header, plan) returns columns {
+      and find_columns(a_sheet.header.names, plan) returns columns {
     // Each file has every row of the other.
     has_each_row(a_sheet.rows, b_sheet.rows)
     has_each_row(b_sheet.rows, a_sheet.rows)

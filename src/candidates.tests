@@ -1,18 +1,13 @@
 import random
 
-const cheap = "wish cost: lowest price prefer cost"
+pub const cheap = "wish cost: lowest price prefer cost"
 
-fn load(wishes: Str, sites: Str) -> Candidates { read(sites, brief.parse(wishes)) }
+pub fn load(wishes: Str, sites: Str) -> Candidates { read(sites, brief.parse(wishes)) }
 
-fn problems(wishes: Str, sites: Str) -> List<Text> {
+pub fn problems(wishes: Str, sites: Str) -> List<Text> {
   plan = brief.parse(wishes)
   _ = read(sites, plan) catch e { return e.problems.map(each => "{each.line}: {each.message}") }
   []
-}
-
-test "a spreadsheet's export is read as it is" {
-  found = load(cheap, "\u{feff}Site, PRICE\r\n\"Mill, east\", 5 \r\n,\r\n\r\nYard,2\r\n")
-  expect found.eligible.map(site => "{site.name}={site.cells[0]}") == ["Mill, east=5", "Yard=2"]
 }
 
 test "another column can name the sites" {
@@ -59,16 +54,6 @@ test "every bad row is reported" {
     ]
 }
 
-test "a blank row is skipped, however many cells it has" {
-  found = load(cheap, "site,price,note\nA,1,\n{each("  ", ",", ", ,", ",,,,")}\nB,2,\n")
-  expect found.eligible.map(site => site.name) == ["A", "B"]
-}
-
-test "a blank row above the header is skipped too" {
-  found = load(cheap, "{each("", "  ", ",", ",,,,")}\nsite,price\nA,1\n")
-  expect found.eligible.map(site => site.name) == ["A"]
-}
-
 test "a row of the wrong length doesn't hide the other bad rows" {
   expect problems(cheap, "site,price\nA,x\nB,1,000\nC\n,2\n") == [
     "2: A: price is `x`, which isn't a plain number, such as 1250000 or -0.75",
@@ -76,11 +61,6 @@ test "a row of the wrong length doesn't hide the other bad rows" {
     "4: a row has a different number of cells than the header",
     "5: this site has no name",
   ]
-}
-
-test "a misplaced quote stops the reading" {
-  expect problems(cheap, "site,price\nA,x\nB,1\"\nC,x\n")
-    == ["3: an unquoted cell contains a quote"]
 }
 
 test "a file of the wrong shape is refused" {
@@ -121,70 +101,6 @@ test "every kind of mistake is reported on the line where its row begins" (gaps:
   }
 
   expect problems(cheap, sites).map(problem => problem.cut(':').0.to_int()) == [bad_line]
-}
-
-fn some_boms(edit rng: random.Rng) -> Text { "\u{feff}".repeat(rng.below(4)) }
-
-// Writes a header as another program might, with the names in any order and any case.
-fn header_line(edit rng: random.Rng, take names: List<Text>) -> Text {
-  rng.shuffle(edit names)
-  cells = names.map(name => {
-    marked = some_boms(edit rng) + name
-    [marked, marked.upper_ascii(), " {marked} ", "\"{marked}\""][rng.below(4)]
-  })
-
-  "{some_boms(edit rng)}{cells.join(",")}{["\n", "\r\n"][rng.below(2)]}"
-}
-
-test "each header of files that were joined is one mistake, on its line" (seed: u32) {
-  wishes = each(
-    cheap,
-    "wish z: zone is not R1 prefer z",
-    "require zone is M1 {cheap}",
-    "identify sites by zone {cheap}",
-  )
-
-  var rng = random.new(seed), expected = List<Text>()
-  var sites = "{["", "\n"][rng.below(2)]}{some_boms(edit rng)}site,price,zone,note,note,\n"
-  for file in 0..rng.between(1, 4) {
-    // The first site has a column's name, which a header mustn't be reported for taking.
-    sites += if file == 0 { "Site,1,Zone,\"two\nlines\",,\n" } else { "S{file},1,M{file},,,\n\n" }
-    expected.push("{sites.count("\n") + 1}: this row repeats the header")
-    sites += header_line(edit rng, ["site", "price", "zone", "note", "note", ""])
-  }
-
-  // Nor does a header hide another bad row.
-  expected.push("{sites.count("\n") + 1}: this site has no name")
-  expect problems(wishes, sites + ",1,,,,\n") == expected
-}
-
-// What comes of a file, if `boms` are put in at one position.
-fn outcome_with(sites: Str, at: Size, boms: Size) -> (Candidates?, List<Text>) {
-  marked = "{sites[..at]}{"\u{feff}".repeat(boms)}{sites[at..]}"
-  wishes = "identify sites by site {cheap}"
-  (load(wishes, marked) catch BadSites(_) { none }, problems(wishes, marked))
-}
-
-test "wherever one byte order mark is overlooked, any number are" {
-  header = each("site,price", "\"site\",\"price\"", " price , site")
-  sites = each("{header}\n1,2\n", "\n{header}\n1,2\n", "site,price\r\n1,x\r\n{header}\r\n")
-  for at in 0..=sites.size {
-    plain = outcome_with(sites, at, 0)
-    if outcome_with(sites, at, 1) == plain {
-      for boms in [2, 3, 100] { expect (at, outcome_with(sites, at, boms)) == (at, plain) }
-    }
-  }
-}
-
-test "a byte order mark before a quote is overlooked only in a header" {
-  expect problems(cheap, "site,price\nA,x\n\u{feff}\"B\",1\nsite,price\n")
-    == ["3: an unquoted cell contains a quote"]
-}
-
-test "a row with only some of the header's names is a site" {
-  row = each("site,zone,x", "site,site,site", "zone,site,site", "sites,zone,zone", "site,zone,")
-  found = load("identify sites by site wish s: site is not A prefer s", "site,zone,zone\n{row}\n")
-  expect found.eligible.size == 1
 }
 
 test "a column that nothing reads may be repeated" {
@@ -285,19 +201,6 @@ test "a cell is warned of for each value, unless that line lists it, and never f
   ]
 }
 
-test "a no-break space is a space" {
-  found =
-    load("wish w: lowest price blanks last prefer w", "site,price\nA\u{a0},\u{a0}5\nB,\u{a0}\n")
-  expect found.eligible.map(site => "{site.name}={site.cells[0]}") == ["A=5", "B="]
-}
-
-test "a damaged file never panics" (position: u16, byte: Ascii?) {
-  var sites = copy "site,price\n\"A\",1e2\nB,-.5\n".bytes
-  at = Int(position) % sites.size
-  if byte is some(new) { sites[at] = new } else { sites.truncate(at) }
-  _ = problems(cheap, sites.utf8_lossy())
-}
-
 const advice = "Give all its figures the same mark, or none"
 
 test "any two figures in a column have to have the same mark" {
@@ -342,35 +245,4 @@ test "marks count only in cells that are checked as figures" {
   // A requirement checks the cell of a site that has already missed another.
   expect problems("require zone is M1 require price above 0 {cheap}", sites)
     == ["3: price is `$2` here, but `€1` on line 2. {advice}"]
-}
-
-test "a second header adds its own message, and changes no other" (seed: u32) {
-  var rng = random.new(seed)
-
-  // The columns' names are also cells that a site may have.
-  pool: List<Text> = ["2026", "7", "$5", "€5", "5%", "A", "B"]
-  names = rng.sample(pool, 3)
-  wishes = each(
-    "wish w: lowest {names[1]} wish v: highest {names[2]} blanks last prefer w and v",
-    "require {names[1]} above 5 wish w: lowest {names[2]} prefer w",
-    "require {names[1]} is not A require {names[2]} below 9 wish w: lowest {names[0]} prefer w",
-  )
-
-  // One file has blank lines where the other has second headers.
-  var without = "{names.join(",")}\n", joined = copy without, added = List<Text>()
-  for line in 2..rng.between(3, 9) {
-    cells = List.filled_by(3, _ => pool[rng.below(pool.size)])
-    if rng.below(3) == 0 or cells.sorted() == names.sorted() {
-      without += "\n"
-      joined += header_line(edit rng, names)
-      added.push("{line}: this row repeats the header")
-    } else {
-      without += "{cells.join(",")}\n"
-      joined += "{cells.join(",")}\n"
-    }
-  }
-
-  found = problems(wishes, joined)
-  expect found.filter(problem => added.has(problem)) == added
-  expect found.filter(problem => not added.has(problem)) == problems(wishes, without)
 }

@@ -37,12 +37,12 @@ spec fn has_one_mark(plan: Brief, columns: Columns, rows: [Row], column: Int) ->
 
 spec fn marks_agree(plan: Brief, columns: Columns, sheet: Sheet) -> Bool {
   opaque
-  every column in 0..sheet.header.size { has_one_mark(plan, columns, sheet.rows, column) }
+  every column in 0..sheet.header.names.size { has_one_mark(plan, columns, sheet.rows, column) }
 }
 
 // A row of the wrong length may have shifted cells, and a second header has only names.
-spec fn is_site_row(header: [Label], row: [Text]) -> Bool {
-  row.size == header.size and not is_second_header(header, row)
+spec fn is_site_row(header: Header, row: [Text]) -> Bool {
+  row.size == header.names.size and not is_second_header(header, row)
 }
 
 spec fn has_only_sites(sheet: Sheet) -> Bool {
@@ -85,62 +85,68 @@ fn meets_all(plan: Brief, columns: Columns, row: [Text]) -> Bool {
 }
 
 // Finds the first wanted site's row that has a figure in a column, in a cell that's checked as one.
-fn Sheet.find_figure(
-  self,
+fn find_figure(
+  sheet: Sheet,
   plan: Brief,
   columns: Columns,
   column: Size,
   is_wanted: fn([Text]) -> Bool,
 ) -> Size? {
-  claim if result is some(at) { at < @rows.size and is_site_row(@header, @rows[at].cells) }
+  claim if result is some(at) {
+    at < sheet.rows.size and is_site_row(sheet.header, sheet.rows[at].cells)
+  }
 
   is_required = is_required_figure(plan, columns, column)
   if not is_required and not is_wished_figure(plan, columns, column) { return none }
-  @rows.find_where(row => {
-    row.cells.size == @header.size
+  sheet.rows.find_where(row => {
+    row.cells.size == sheet.header.names.size
       and is_wanted(row.cells)
       and (is_required or meets_all(plan, columns, row.cells))
       and spreadsheet.is_figure(row.cells[column])
-      and not has_same_keys(row.cells, @header_keys)
+      and not sheet.header.is_repeated_by(row.cells)
   })
 }
 
 // A column gets one problem at most, since the first figure may be the slip and all the rest right.
-fn Sheet.mixed_marks(self, plan: Brief, columns: Columns, column: Size) -> Problem? {
-  claim if has_only_sites(self) {
-    (result is none) == has_one_mark(plan, columns, @rows, column)
+fn mixed_marks(sheet: Sheet, plan: Brief, columns: Columns, column: Size) -> Problem? {
+  claim if has_only_sites(sheet) {
+    (result is none) == has_one_mark(plan, columns, sheet.rows, column)
   }
 
   // If every row is a site's, the searches below pass over none.
-  prove if has_only_sites(self) {
-    every row in @rows {
-      row.cells.size == @header.size and not has_same_keys(row.cells, @header_keys)
+  prove if has_only_sites(sheet) {
+    every row in sheet.rows {
+      row.cells.size == sheet.header.names.size and not sheet.header.is_repeated_by(row.cells)
     }
   }
 
   // This is only for speed. It saves checking the requirements again in a column with no marks.
-  _ = try @find_figure(plan, columns, column, row => mark_of(row[column]) is not :unmarked)
+  _ = try find_figure(sheet, plan, columns, column, row => mark_of(row[column]) is not :unmarked)
 
-  first = @rows[try @find_figure(plan, columns, column, _ => true)]
+  first = sheet.rows[try find_figure(sheet, plan, columns, column, _ => true)]
   mark = mark_of(first.cells[column])
-  odd = @rows[try @find_figure(plan, columns, column, row => mark_of(row[column]) != mark)]
+  odd = sheet.rows[
+    try find_figure(sheet, plan, columns, column, row => mark_of(row[column]) != mark)
+  ]
+  name = sheet.header.names[column].text
   Problem {
     line: odd.line,
-    message: "{@header[column].text} is `{odd.cells[column]}` here, but `{first.cells[column]}` on "
+    message: "{name} is `{odd.cells[column]}` here, but `{first.cells[column]}` on "
       + "line {first.line}. Give all its figures the same mark, or none",
   }
 }
 
-fn Sheet.mixed_columns(self, plan: Brief, columns: Columns) -> List<Problem> {
-  claim if has_only_sites(self) { result.is_empty() == marks_agree(plan, columns, self) }
+fn mixed_columns(sheet: Sheet, plan: Brief, columns: Columns) -> List<Problem> {
+  claim if has_only_sites(sheet) { result.is_empty() == marks_agree(plan, columns, sheet) }
 
   var problems = List<Problem>()
-  for column in 0..@header.size {
-    invariant if has_only_sites(self) {
-      problems.is_empty() == every done in 0..column { has_one_mark(plan, columns, @rows, done) }
+  for column in 0..sheet.header.names.size {
+    invariant if has_only_sites(sheet) {
+      problems.is_empty()
+        == every done in 0..column { has_one_mark(plan, columns, sheet.rows, done) }
     }
 
-    if @mixed_marks(plan, columns, column) is some(problem) { problems.push(problem) }
+    if mixed_marks(sheet, plan, columns, column) is some(problem) { problems.push(problem) }
   }
 
   problems
@@ -170,17 +176,19 @@ spec fn is_others_mark(
 spec fn has_others_marks(plan: Brief, rows: [Row], entry: Entry) -> Bool {
   opaque
   name = name_of(entry.columns, entry.cells)
-  entry.others_marks.size == entry.header.size and every column, mark in entry.others_marks {
+  entry.others_marks.size == entry.header.names.size and every column, mark in entry.others_marks {
     is_others_mark(plan, entry.columns, rows, column, name, mark)
   }
 }
 
 // The mark that the other sites hold one site's figure to, if any of theirs is checked.
-fn Sheet.others_mark(self, plan: Brief, columns: Columns, column: Size, name: Str) -> Mark? {
-  claim if has_only_sites(self) { is_others_mark(plan, columns, @rows, column, name, result) }
+fn others_mark(sheet: Sheet, plan: Brief, columns: Columns, column: Size, name: Str) -> Mark? {
+  claim if has_only_sites(sheet) {
+    is_others_mark(plan, columns, sheet.rows, column, name, result)
+  }
 
-  at = try @find_figure(plan, columns, column, row => row[columns.name] != name)
-  mark_of(@rows[at].cells[column])
+  at = try find_figure(sheet, plan, columns, column, row => row[columns.name] != name)
+  mark_of(sheet.rows[at].cells[column])
 }
 
 // The mark to write a new figure with, in one of the site's cells.
@@ -242,7 +250,7 @@ pub proof fn marks_are_never_mixed(
       and found.eligible.has(a)
       and found.eligible.has(b)
       and read_sheet(text) returns sheet
-      and find_columns(sheet.header, plan) returns columns
+      and find_columns(sheet.header.names, plan) returns columns
       and columns.wishes.get(at) is some(column) {
     comes_from_checked_row(plan, columns, sheet.rows, found, a, at, column)
     comes_from_checked_row(plan, columns, sheet.rows, found, b, at, column)
@@ -272,7 +280,7 @@ pub proof fn rivals_marks_are_never_mixed(
       and found.chosen is some(entry)
       and found.eligible.has(rival)
       and read_sheet(text) returns sheet
-      and find_columns(sheet.header, plan) returns columns
+      and find_columns(sheet.header.names, plan) returns columns
       and columns.wishes.get(at) is some(column) {
     comes_from_checked_row(plan, columns, sheet.rows, found, rival, at, column)
     column_agrees(plan, columns, sheet, column)
@@ -302,8 +310,8 @@ pub proof fn the_offered_mark_is_everyones(plan: Brief, text: Str, name: Text, c
   if read(text, plan, name) returns found
       and found.chosen is some(entry)
       and read_sheet(text) returns sheet
-      and find_columns(sheet.header, plan) returns columns
-      and column < sheet.header.size {
+      and find_columns(sheet.header.names, plan) returns columns
+      and column < sheet.header.names.size {
     column_agrees(plan, columns, sheet, column)
     others_mark_is_everyones(plan, sheet.rows, entry, column)
   }

@@ -7,6 +7,7 @@ import ./preference { beats, standing, ties }
 import ./ranges
 import ./ranking { Ranking, Site }
 import ./reasons
+import ./sheet
 
 fn shown(cell: Str) -> Str {
   if cell.is_empty() { "blank" } else { cell }
@@ -169,7 +170,7 @@ pub fn one_site(plan: Brief, ranked: Ranking, excluded: [Excluded], entry: Entry
 
   lines += ["", "Unbeaten if just one cell is set to"]
   rivals = ranked.sites.filter(site => site.name != entry.name())
-  for column, name in entry.header {
+  for column, name in entry.header.names {
     if offers.for_column(plan, entry, rivals, column) is some(offer) {
       lines.push("  {name.text}: {offered(offer)}")
     }
@@ -180,7 +181,7 @@ pub fn one_site(plan: Brief, ranked: Ranking, excluded: [Excluded], entry: Entry
 
 // The order of the rows changes nothing in the report, not even which winner is named.
 pub proof fn row_order_never_shows(plan: Brief, one: Str, other: Str) {
-  require candidates.have_same_rows(one, other)
+  require sheet.have_same_rows(one, other)
   claim if candidates.read(one, plan) returns a
       and candidates.read(other, plan) returns b
       and ranking.rank(plan.preference, a.eligible) returns a_ranked

@@ -179,13 +179,13 @@ proof fn row_is_checked(
 }
 
 proof fn column_agrees(plan: Brief, columns: Columns, sheet: Sheet, column: Size) {
-  require marks_agree(plan, columns, sheet), column < sheet.header.size
+  require marks_agree(plan, columns, sheet), column < sheet.header.names.size
   claim has_one_mark(plan, columns, sheet.rows, column)
 }
 
 proof fn others_mark_is_everyones(plan: Brief, rows: [Row], entry: Entry, column: Size) {
   require has_others_marks(plan, rows, entry), has_one_mark(plan, entry.columns, rows, column)
-  require column < entry.header.size
+  require column < entry.header.names.size
   claim every row in rows {
     if name_of(entry.columns, row.cells) != name_of(entry.columns, entry.cells)
         and is_checked(plan, entry.columns, row.cells, column) {
