@@ -3,14 +3,15 @@ import csv
 import unicode
 import ./bom
 import ./brief { Brief, Requirement, Wish }
+import ./columns { Columns, cell_of, find_columns, name_of }
 import ./goal { Label }
 import ./header { Header, is_second_header }
-import ./lookalike
 import ./number
 import ./preference { Profile, Standing }
 import ./ranking { Site }
 import ./sheet { Problem, Row, Sheet, have_same_rows, read_sheet }
 import ./spreadsheet { Mark, mark_of }
+import ./warnings { warnings_for, warns_of }
 
 part marks, proofs/candidates
 
@@ -37,109 +38,6 @@ fn one_problem(line: Int, message: Str) -> BadSites {
 }
 
 fn second_header(line: Int) -> Problem { Problem { line, message: "this row repeats the header" } }
-
-spec fn has_column(header: [Label], wanted: Label) -> Bool {
-  header.count(name => name.key == wanted.key) == 1
-}
-
-// Whether the column at a position has the wanted name, and no other column does.
-spec fn is_column(header: [Label], at: Size, wanted: Label) -> Bool {
-  at < header.size
-    and every other in 0..header.size { (header[other].key == wanted.key) == (other == at) }
-}
-
-type BadHeader { message: Text }
-
-fn find_column(header: [Label], wanted: Label) -> Size {
-  claim succeeds == has_column(header, wanted)
-  claim if succeeds { is_column(header, result, wanted) }
-
-  if header.count(name => name.key == wanted.key) > 1 {
-    fail BadHeader { message: "more than one column is named `{wanted.text}`" }
-  }
-
-  header.find_where(name => name.key == wanted.key) else {
-    names = header.map(name => "`{name.text}`").join(", ")
-    fail BadHeader { message: "no column is named `{wanted.text}`. The columns are {names}" }
-  }
-}
-
-// A value that no site has may be a typo, and so may a cell that only resembles a value. Either
-// would quietly let the wrong sites through.
-fn label_warnings(sheet: Sheet, column: Label, at: Size, labels: [Label]) -> List<Text> {
-  claim every row in sheet.rows {
-    lookalike.is_warned_of(column, row.cells.get(at) else "", labels, result)
-  }
-
-  cells = sheet.rows.map(row => row.cells[at])
-  seen = Set.of(cells.map(cell => Label(cell).key))
-  unseen = labels
-    .filter(label => not seen.has(label.key))
-    .map(label => "no site has `{label.text}` as its {column.text}")
-  unseen + lookalike.warnings(column, cells, labels)
-}
-
-spec fn warns_for_requirements(
-  lines: [Requirement],
-  columns: Columns,
-  row: [Text],
-  told: [Text],
-) -> Bool {
-  every at, line in lines {
-    if line.condition is :one_of(labels) | :none_of(labels) {
-      lookalike.is_warned_of(line.column, cell_of(columns.requirements, at, row), labels, told)
-    }
-  }
-}
-
-spec fn warns_for_wishes(lines: [Wish], columns: Columns, row: [Text], told: [Text]) -> Bool {
-  every at, line in lines {
-    if line.goal is :label(tiers) {
-      labels = tiers.listed.flat_map(tier => tier)
-      lookalike.is_warned_of(line.column, cell_of(columns.wishes, at, row), labels, told)
-    }
-  }
-}
-
-// Whether `told` has every lookalike in a row, under each line that lists values.
-spec fn warns_of(plan: Brief, columns: Columns, row: [Text], told: [Text]) -> Bool {
-  warns_for_requirements(plan.requirements, columns, row, told)
-    and warns_for_wishes(plan.wishes, columns, row, told)
-}
-
-fn warnings_for(sheet: Sheet, plan: Brief, columns: Columns) -> List<Text> {
-  claim every row in sheet.rows { warns_of(plan, columns, row.cells, result) }
-
-  var warnings = List<Text>()
-  for at, requirement in plan.requirements {
-    invariant every row in sheet.rows {
-      warns_for_requirements(plan.requirements[..at], columns, row.cells, warnings)
-    }
-
-    if requirement.condition is :one_of(labels) | :none_of(labels) {
-      warnings.extend(label_warnings(sheet, requirement.column, columns.requirements[at], labels))
-    }
-  }
-
-  for at, wish in plan.wishes {
-    invariant every row in sheet.rows {
-      warns_for_requirements(plan.requirements, columns, row.cells, warnings)
-    }
-
-    invariant every row in sheet.rows {
-      warns_for_wishes(plan.wishes[..at], columns, row.cells, warnings)
-    }
-
-    if wish.goal is :label(tiers) {
-      labels = tiers.listed.flat_map(tier => tier)
-      warnings.extend(label_warnings(sheet, wish.column, columns.wishes[at], labels))
-    }
-  }
-
-  distinct = Set.of(warnings).keys()
-  prove every warning in warnings { distinct.has(warning) }
-  distinct
-}
 
 type BadCell { message: Text }
 
@@ -181,51 +79,6 @@ fn standing_on(wish: Wish, cell: Str) -> Standing {
 pub proof fn blanks_come_last(wish: Wish, cell: Str) {
   require wish.blanks_last, not cell.is_empty()
   claim if standing_on(wish, cell) returns filled { filled < standing_on(wish, "") }
-}
-
-// Where the brief's name, requirements and wishes are in a row.
-pub data Columns { name: Size, requirements: List<Size>, wishes: List<Size> }
-
-spec fn has_columns(header: [Label], plan: Brief) -> Bool {
-  not header.is_empty()
-    and (if plan.name_column is some(wanted) { has_column(header, wanted) })
-    and (every requirement in plan.requirements { has_column(header, requirement.column) })
-    and every wish in plan.wishes { has_column(header, wish.column) }
-}
-
-// Each requirement and each wish reads the column that it names.
-spec fn are_columns(header: [Label], columns: Columns, plan: Brief) -> Bool {
-  (if plan.name_column is some(wanted) {
-    is_column(header, columns.name, wanted)
-  } else {
-    columns.name == 0
-  })
-    and columns.requirements.size == plan.requirements.size
-    and columns.wishes.size == plan.wishes.size
-    and (every at, requirement in plan.requirements {
-      is_column(header, columns.requirements[at], requirement.column)
-    })
-    and every at, wish in plan.wishes { is_column(header, columns.wishes[at], wish.column) }
-}
-
-fn find_columns(header: [Label], plan: Brief) -> Columns {
-  claim succeeds == has_columns(header, plan)
-  claim if succeeds { are_columns(header, result, plan) }
-
-  if header.is_empty() { fail BadHeader { message: "expected a row of column names" } }
-  Columns {
-    name: if plan.name_column is some(column) { find_column(header, column) } else { 0 },
-    requirements: plan.requirements.map(requirement => find_column(header, requirement.column)),
-    wishes: plan.wishes.map(wish => find_column(header, wish.column)),
-  }
-}
-
-spec fn name_of(columns: Columns, row: [Text]) -> Str { row.get(columns.name) else "" }
-
-// The cell that a requirement or a wish reads, given its position in the brief.
-pub spec fn cell_of(positions: [Size], at: Int, row: [Text]) -> Str {
-  column = positions.get(at) else return ""
-  row.get(column) else ""
 }
 
 pub spec fn is_met(plan: Brief, columns: Columns, row: [Text], at: Int) -> Bool {
@@ -438,7 +291,7 @@ fn invalid_csv(text: Str, plan: Brief, mistake: csv.ParseError) -> BadSites {
     .map(line => if bom.skip(line).starts_with("\"") { bom.skip(line) } else { line })
   {
     sheet = read_sheet(lines.join("\n"))
-    _ = screen(plan, find_columns(sheet.header.names, plan), sheet)
+    _ = screen(plan, find_columns(sheet.header, plan), sheet)
   } catch e {
     if e is BadSites(bad) and bad.problems.has(second_header(mistake.line)) { return bad }
   }
@@ -540,7 +393,7 @@ pub fn read(text: Str, plan: Brief, chosen_name: Text? = none) -> Candidates {
   // Valid CSV is refused only for a missing or repeated column, an unsound row or mixed marks.
   claim succeeds
     == (read_sheet(text) returns sheet
-      and find_columns(sheet.header.names, plan) returns columns
+      and find_columns(sheet.header, plan) returns columns
       and are_sound(plan, columns, sheet, sheet.rows.size)
       and marks_agree(plan, columns, sheet))
   claim if succeeds {
@@ -549,14 +402,14 @@ pub fn read(text: Str, plan: Brief, chosen_name: Text? = none) -> Candidates {
 
   claim if succeeds {
     read_sheet(text) returns sheet
-      and find_columns(sheet.header.names, plan) returns columns
+      and find_columns(sheet.header, plan) returns columns
       and accounts_for(plan, columns, sheet.rows, result)
   }
 
   // The chosen site is the row with that name, and there's none only if no row has it.
   claim if succeeds
       and read_sheet(text) returns sheet
-      and find_columns(sheet.header.names, plan) returns columns
+      and find_columns(sheet.header, plan) returns columns
       and chosen_name is some(name) {
     if result.chosen is some(entry) {
       entry.header == sheet.header and entry.columns == columns and any row in sheet.rows {
@@ -577,7 +430,7 @@ pub fn read(text: Str, plan: Brief, chosen_name: Text? = none) -> Candidates {
   // No lookalike goes unmentioned, whether its site is eligible or not.
   claim if succeeds
       and read_sheet(text) returns sheet
-      and find_columns(sheet.header.names, plan) returns columns {
+      and find_columns(sheet.header, plan) returns columns {
     every row in sheet.rows { warns_of(plan, columns, row.cells, result.warnings) }
   }
 
@@ -591,7 +444,7 @@ pub fn read(text: Str, plan: Brief, chosen_name: Text? = none) -> Candidates {
   }
 
   sheet = read_sheet(text) catch e { fail invalid_csv(text, plan, e) }
-  columns = find_columns(sheet.header.names, plan) catch e {
+  columns = find_columns(sheet.header, plan) catch e {
     fail one_problem(sheet.header_line, e.message)
   }
 
@@ -609,9 +462,9 @@ pub proof fn row_order_is_never_refused(plan: Brief, one: Str, other: Str) {
   if read(one, plan) succeeds
       and read_sheet(one) returns a_sheet
       and read_sheet(other) returns b_sheet
-      and find_columns(a_sheet.header.names, plan) returns columns {
+      and find_columns(a_sheet.header, plan) returns columns {
     // The other file has the same columns, and its rows are as sound.
-    prove find_columns(b_sheet.header.names, plan) returns same and same == columns
+    prove find_columns(b_sheet.header, plan) returns same and same == columns
     has_each_row(b_sheet.rows, a_sheet.rows)
     stays_sound(plan, columns, a_sheet, b_sheet)
   }
@@ -628,7 +481,7 @@ pub proof fn row_order_is_ignored(plan: Brief, one: Str, other: Str) {
       and read(other, plan) returns b
       and read_sheet(one) returns a_sheet
       and read_sheet(other) returns b_sheet
-      and find_columns(a_sheet.header.names, plan) returns columns {
+      and find_columns(a_sheet.header, plan) returns columns {
     // Each file has every row of the other.
     has_each_row(a_sheet.rows, b_sheet.rows)
     has_each_row(b_sheet.rows, a_sheet.rows)

@@ -250,7 +250,7 @@ pub proof fn marks_are_never_mixed(
       and found.eligible.has(a)
       and found.eligible.has(b)
       and read_sheet(text) returns sheet
-      and find_columns(sheet.header.names, plan) returns columns
+      and find_columns(sheet.header, plan) returns columns
       and columns.wishes.get(at) is some(column) {
     comes_from_checked_row(plan, columns, sheet.rows, found, a, at, column)
     comes_from_checked_row(plan, columns, sheet.rows, found, b, at, column)
@@ -280,7 +280,7 @@ pub proof fn rivals_marks_are_never_mixed(
       and found.chosen is some(entry)
       and found.eligible.has(rival)
       and read_sheet(text) returns sheet
-      and find_columns(sheet.header.names, plan) returns columns
+      and find_columns(sheet.header, plan) returns columns
       and columns.wishes.get(at) is some(column) {
     comes_from_checked_row(plan, columns, sheet.rows, found, rival, at, column)
     column_agrees(plan, columns, sheet, column)
@@ -310,7 +310,7 @@ pub proof fn the_offered_mark_is_everyones(plan: Brief, text: Str, name: Text, c
   if read(text, plan, name) returns found
       and found.chosen is some(entry)
       and read_sheet(text) returns sheet
-      and find_columns(sheet.header.names, plan) returns columns
+      and find_columns(sheet.header, plan) returns columns
       and column < sheet.header.names.size {
     column_agrees(plan, columns, sheet, column)
     others_mark_is_everyones(plan, sheet.rows, entry, column)
