@@ -2,21 +2,21 @@
 import csv
 import unicode
 import ./bom
-import ./brief { Brief, Requirement, Wish }
+import ./brief { Brief }
 import ./columns { Columns, cell_of, find_columns, name_of }
 import ./goal { Label }
 import ./header { Header, is_second_header }
-import ./number
 import ./preference { Profile, Standing }
 import ./ranking { Site }
 import ./sheet { Problem, Row, Sheet, have_same_rows, read_sheet }
 import ./spreadsheet { Mark, mark_of }
+import ./verdict {
+  BadCell, Excluded, has_figures, is_eligible, is_exclusion_of, is_readable, is_site_of, judge,
+  meets_all, standing_on, stands_at,
+}
 import ./warnings { warnings_for, warns_of }
 
 part marks, proofs/candidates
-
-pub data Unmet { requirement: Text, cell: Text }
-pub data Excluded { name: Text, unmet: List<Unmet> }
 
 // One site's whole row, with what it takes to judge that again. `others_marks` has the mark of the
 // other sites' checked figures, for each column.
@@ -38,142 +38,6 @@ fn one_problem(line: Int, message: Str) -> BadSites {
 }
 
 fn second_header(line: Int) -> Problem { Problem { line, message: "this row repeats the header" } }
-
-type BadCell { message: Text }
-
-fn bad_number(column: Label, cell: Str, problem: number.Problem) -> BadCell {
-  BadCell { message: "{column.text} is `{cell}`, which {problem.message}" }
-}
-
-fn meets(requirement: Requirement, cell: Str) -> Bool {
-  requirement.condition.is_met_by(cell) catch problem {
-    fail bad_number(requirement.column, cell, problem)
-  }
-}
-
-fn standing_on(wish: Wish, cell: Str) -> Standing {
-  // A blank is refused unless the wish says `blanks last`.
-  claim if cell.is_empty() { succeeds == wish.blanks_last }
-  claim if not cell.is_empty() {
-    if wish.goal.standing(cell) returns standing { succeeds and result == standing } else { fails }
-  }
-
-  if cell.is_empty() {
-    if wish.blanks_last { return goal.blank_standing }
-    fail BadCell {
-      message: "{wish.column.text} is blank. Fill it in, or end the wish `{wish.name}` with `blanks last`",
-    }
-  }
-
-  wish.goal.standing(cell) catch e {
-    fail match e {
-      number.Problem(problem) => bad_number(wish.column, cell, problem)
-      goal.Unlisted(_) => BadCell {
-        message: "{wish.column.text} is `{cell}`. Add that or `others` to the wish `{wish.name}`",
-      }
-    }
-  }
-}
-
-// Under `blanks last`, a blank is behind every figure and every value, listed or not.
-pub proof fn blanks_come_last(wish: Wish, cell: Str) {
-  require wish.blanks_last, not cell.is_empty()
-  claim if standing_on(wish, cell) returns filled { filled < standing_on(wish, "") }
-}
-
-pub spec fn is_met(plan: Brief, columns: Columns, row: [Text], at: Int) -> Bool {
-  plan.requirements.get(at) is some(requirement)
-    and goal.satisfies(cell_of(columns.requirements, at, row), requirement.condition)
-}
-
-pub spec fn is_eligible(plan: Brief, columns: Columns, row: [Text]) -> Bool {
-  every at in 0..plan.requirements.size { is_met(plan, columns, row, at) }
-}
-
-// Whether each cell that matters can be read. An ineligible site's wishes don't matter.
-pub spec fn is_readable(plan: Brief, columns: Columns, row: [Text]) -> Bool {
-  (every at, requirement in plan.requirements {
-    goal.can_check(cell_of(columns.requirements, at, row), requirement.condition)
-  })
-    and if is_eligible(plan, columns, row) {
-      every at, wish in plan.wishes { standing_on(wish, cell_of(columns.wishes, at, row)) succeeds }
-    }
-}
-
-// The site has the row's name and cells, and each standing comes from the cell that's shown for it.
-spec fn is_site_of(plan: Brief, columns: Columns, row: [Text], site: Site) -> Bool {
-  site.name == name_of(columns, row)
-    and site.cells.size == plan.wishes.size
-    and site.standings.size == plan.wishes.size
-    and has_figures(plan, columns, row)
-    and every at, wish in plan.wishes {
-      site.cells[at] == cell_of(columns.wishes, at, row)
-        and standing_on(wish, site.cells[at]) returns standing
-        and standing == site.standings[at]
-    }
-}
-
-// Whether `unmet` has just what the row misses of the first `count` requirements, in order.
-spec fn lists_misses(
-  plan: Brief,
-  columns: Columns,
-  row: [Text],
-  count: Int,
-  unmet: [Unmet],
-) -> Bool {
-  missed = range_list(0, count).filter(at => not is_met(plan, columns, row, at))
-  unmet.size == missed.size and every index, at in missed {
-    plan.requirements.get(at)?.written == unmet[index].requirement
-      and cell_of(columns.requirements, at, row) == unmet[index].cell
-  }
-}
-
-spec fn is_exclusion_of(plan: Brief, columns: Columns, row: [Text], site: Excluded) -> Bool {
-  site.name == name_of(columns, row)
-    and lists_misses(plan, columns, row, plan.requirements.size, site.unmet)
-}
-
-// Whether each wish about a figure finds a figure or a blank.
-spec fn has_figures(plan: Brief, columns: Columns, row: [Text]) -> Bool {
-  every at, wish in plan.wishes {
-    cell = cell_of(columns.wishes, at, row)
-    wish.goal is :label(_) or cell.is_empty() or spreadsheet.parse(cell) returns _
-  }
-}
-
-type Verdict = eligible(Site) | excluded(Excluded)
-
-// An ineligible site's wishes aren't read, so their cells may hold anything.
-fn judge(plan: Brief, columns: Columns, row: [Text]) -> Verdict {
-  proved require columns.wishes.size == plan.wishes.size
-  claim succeeds == is_readable(plan, columns, row)
-  claim if succeeds { (result is :eligible(_)) == is_eligible(plan, columns, row) }
-  claim if succeeds and result is :eligible(site) { is_site_of(plan, columns, row, site) }
-  claim if succeeds and result is :eligible(_) { has_figures(plan, columns, row) }
-  claim if succeeds and result is :excluded(site) { is_exclusion_of(plan, columns, row, site) }
-
-  name = row[columns.name]
-  var unmet = List<Unmet>()
-  for at, requirement in plan.requirements {
-    invariant lists_misses(plan, columns, row, at, unmet)
-    invariant unmet.is_empty() == every done in 0..at { is_met(plan, columns, row, done) }
-
-    invariant every done in 0..at {
-      goal.can_check(cell_of(columns.requirements, done, row), plan.requirements[done].condition)
-    }
-
-    cell = row[columns.requirements[at]]
-    if not meets(requirement, cell) { unmet.push(Unmet { requirement: requirement.written, cell }) }
-  }
-
-  if not unmet.is_empty() { return :excluded(Excluded { name, unmet }) }
-  cells = columns.wishes.map(at => row[at])
-  standings = List.filled_by(cells.size, at => standing_on(plan.wishes[at], cells[at]))
-
-  // A wish about a figure gives a standing only to a figure or a blank.
-  prove has_figures(plan, columns, row)
-  :eligible(Site { name, standings, cells })
-}
 
 spec fn name_key_of(columns: Columns, row: Row) -> Str {
   unicode.name_key(name_of(columns, row.cells))
@@ -332,13 +196,6 @@ pub spec fn can_judge(plan: Brief, entry: Entry, at: Int) -> Bool {
     and not is_odd(plan, entry, at)
 }
 
-// Whether it can, and gives the cell this standing.
-pub spec fn stands_at(plan: Brief, columns: Columns, row: [Text], at: Int, standing: Int) -> Bool {
-  plan.wishes.get(at) is some(wish)
-    and standing_on(wish, cell_of(columns.wishes, at, row)) returns found
-    and found == standing
-}
-
 // This is none if the wish can't judge the site's cell.
 pub fn Entry.standing(self, plan: Brief, wish: Size) -> Standing? {
   claim (result is not none) == can_judge(plan, self, wish)
@@ -346,14 +203,6 @@ pub fn Entry.standing(self, plan: Brief, wish: Size) -> Standing? {
 
   if @has_odd_mark(plan, wish) { return none }
   standing_on(plan.wishes[wish], @wish_cell(wish)) catch BadCell(_) { return none }
-}
-
-// Takes the requirement's position.
-pub fn Entry.meets(self, plan: Brief, requirement: Size) -> Bool {
-  claim result == is_met(plan, @columns, @cells, requirement)
-
-  cell = @cells[@columns.requirements[requirement]]
-  meets(plan.requirements[requirement], cell) catch BadCell(_) { false }
 }
 
 pub fn Entry.with_cell(self, column: Size, cell: Str) -> Entry {

@@ -73,17 +73,6 @@ fn is_wished_figure(plan: Brief, columns: Columns, column: Size) -> Bool {
   false
 }
 
-fn meets_all(plan: Brief, columns: Columns, row: [Text]) -> Bool {
-  claim result == is_eligible(plan, columns, row)
-
-  for at, requirement in plan.requirements {
-    is_passed = meets(requirement, row[columns.requirements[at]]) catch BadCell(_) { false }
-    if not is_passed { return false }
-  }
-
-  true
-}
-
 // Finds the first wanted site's row that has a figure in a column, in a cell that's checked as one.
 fn find_figure(
   sheet: Sheet,

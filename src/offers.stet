@@ -9,6 +9,7 @@ import ./preference as order
 import ./ranges { covers }
 import ./ranking { Site }
 import ./spreadsheet { Mark }
+import ./verdict
 
 part proofs/offers
 
@@ -127,7 +128,7 @@ fn question_for(plan: Brief, entry: Entry, column: Size) -> Question? {
 
     if entry.columns.requirements[at] == column {
       conditions.push(requirement.condition)
-    } else if not entry.meets(plan, at) {
+    } else if not verdict.meets(plan, entry.columns, entry.cells, at) {
       return none
     }
   }
@@ -381,8 +382,7 @@ pub proof fn like_values_fare_alike(
       and b.profile(plan) returns b_profile {
     // The two rows meet the same requirements.
     prove every at in 0..plan.requirements.size {
-      candidates.is_met(plan, a.columns, a.cells, at)
-        == candidates.is_met(plan, b.columns, b.cells, at)
+      verdict.is_met(plan, a.columns, a.cells, at) == verdict.is_met(plan, b.columns, b.cells, at)
     }
 
     // Each wish gives them the same standing, or refuses them both.

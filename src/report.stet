@@ -1,13 +1,14 @@
 // Writes the layers, and the reason for each loss, for a person to read.
 import printf
 import ./brief { Brief }
-import ./candidates { Entry, Excluded }
+import ./candidates { Entry }
 import ./offers { Offer }
 import ./preference { beats, standing, ties }
 import ./ranges
 import ./ranking { Ranking, Site }
 import ./reasons
 import ./sheet
+import ./verdict { Excluded }
 
 fn shown(cell: Str) -> Str {
   if cell.is_empty() { "blank" } else { cell }

@@ -61,7 +61,7 @@ proof fn fares_alike(
 // A requirement is on the column, or else the site meets it.
 spec fn is_met_elsewhere(plan: Brief, entry: Entry, column: Size, at: Int) -> Bool {
   entry.columns.requirements.get(at) == column
-    or candidates.is_met(plan, entry.columns, entry.cells, at)
+    or verdict.is_met(plan, entry.columns, entry.cells, at)
 }
 
 spec fn varies(plan: Brief, entry: Entry, column: Size, at: Int) -> Bool {
@@ -104,7 +104,7 @@ spec fn has_positions(plan: Brief, entry: Entry, column: Size, positions: [Posit
   positions.size <= plan.wishes.size and every at, position in positions {
     match position {
       :fixed(standing) => not varies(plan, entry, column, at)
-        and candidates.stands_at(plan, entry.columns, entry.cells, at, standing)
+        and verdict.stands_at(plan, entry.columns, entry.cells, at, standing)
       :varying(aim, step) =>
         varies(plan, entry, column, at) and plan.wishes[at].goal == :figure(aim, step)
     }
@@ -147,11 +147,11 @@ proof fn asks_the_right_question(
   }
 
   prove every at, requirement in plan.requirements {
-    candidates.is_met(plan, changed.columns, changed.cells, at)
+    verdict.is_met(plan, changed.columns, changed.cells, at)
       == if entry.columns.requirements.get(at) == column {
         goal.is_allowed(figure, requirement.condition)
       } else {
-        candidates.is_met(plan, entry.columns, entry.cells, at)
+        verdict.is_met(plan, entry.columns, entry.cells, at)
       }
   }
 
