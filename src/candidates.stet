@@ -3,24 +3,18 @@ import csv
 import unicode
 import ./bom
 import ./brief { Brief }
-import ./columns { Columns, cell_of, find_columns, name_of }
+import ./columns { Columns, cell_of, find_columns, name_key_of, name_of }
+import ./entry { Entry, can_judge, find_entry, has_others_marks }
 import ./goal { Label }
-import ./header { Header, is_second_header }
-import ./preference { Profile, Standing }
+import ./header { is_second_header }
+import ./marks { has_one_mark, is_checked, mark_at, marks_agree, mixed_columns }
 import ./ranking { Site }
 import ./sheet { Problem, Row, Sheet, have_same_rows, read_sheet }
-import ./spreadsheet { Mark, mark_of }
-import ./verdict {
-  BadCell, Excluded, has_figures, is_eligible, is_exclusion_of, is_readable, is_site_of, judge,
-  meets_all, standing_on, stands_at,
-}
+import ./spreadsheet { mark_of }
+import ./verdict { Excluded, is_eligible, is_exclusion_of, is_readable, is_site_of, judge }
 import ./warnings { warnings_for, warns_of }
 
-part marks, proofs/candidates
-
-// One site's whole row, with what it takes to judge that again. `others_marks` has the mark of the
-// other sites' checked figures, for each column.
-pub data Entry { header: Header, columns: Columns, cells: List<Text>, others_marks: List<Mark?> }
+part proofs/candidates
 
 // `excluded` is in order of name. `chosen` is the site that was asked for by name, if there is one.
 pub data Candidates {
@@ -38,10 +32,6 @@ fn one_problem(line: Int, message: Str) -> BadSites {
 }
 
 fn second_header(line: Int) -> Problem { Problem { line, message: "this row repeats the header" } }
-
-spec fn name_key_of(columns: Columns, row: Row) -> Str {
-  unicode.name_key(name_of(columns, row.cells))
-}
 
 // Whether the first `count` rows are complete and readable sites, each with a name of its own.
 spec fn are_sound(plan: Brief, columns: Columns, sheet: Sheet, count: Int) -> Bool {
@@ -163,81 +153,6 @@ fn invalid_csv(text: Str, plan: Brief, mistake: csv.ParseError) -> BadSites {
   one_problem(mistake.line, "{mistake.kind.message()}")
 }
 
-fn find_entry(sheet: Sheet, plan: Brief, columns: Columns, name: Label) -> Entry? {
-  claim if result is some(entry) {
-    entry.header == sheet.header and entry.columns == columns and any row in sheet.rows {
-      row.cells == entry.cells and name_key_of(columns, row) == name.key
-    }
-  } else {
-    every row in sheet.rows { name_key_of(columns, row) != name.key }
-  }
-
-  claim if has_only_sites(sheet) and result is some(entry) {
-    has_others_marks(plan, sheet.rows, entry)
-  }
-
-  row = try sheet.rows.first_where(row => Label(row.cells[columns.name]).key == name.key)
-  others_marks = List.filled_by(
-    sheet.header.names.size,
-    at => others_mark(sheet, plan, columns, at, row.cells[columns.name]),
-  )
-  Entry { header: sheet.header, columns, cells: row.cells, others_marks }
-}
-
-pub fn Entry.name(self) -> Str { @cells[@columns.name] }
-
-// The cell that a wish reads, given the wish's position.
-pub fn Entry.wish_cell(self, wish: Size) -> Str { @cells[@columns.wishes[wish]] }
-
-// Whether a wish can judge a row's cell, given the wish's position.
-pub spec fn can_judge(plan: Brief, entry: Entry, at: Int) -> Bool {
-  plan.wishes.get(at) is some(wish)
-    and standing_on(wish, cell_of(entry.columns.wishes, at, entry.cells)) succeeds
-    and not is_odd(plan, entry, at)
-}
-
-// This is none if the wish can't judge the site's cell.
-pub fn Entry.standing(self, plan: Brief, wish: Size) -> Standing? {
-  claim (result is not none) == can_judge(plan, self, wish)
-  claim if result is some(standing) { stands_at(plan, @columns, @cells, wish, standing) }
-
-  if @has_odd_mark(plan, wish) { return none }
-  standing_on(plan.wishes[wish], @wish_cell(wish)) catch BadCell(_) { return none }
-}
-
-pub fn Entry.with_cell(self, column: Size, cell: Str) -> Entry {
-  var changed = self
-  changed.cells[column] = cell
-  changed
-}
-
-// This is none if the site is ineligible, or has a cell that would get the file refused.
-pub fn Entry.profile(self, plan: Brief) -> Profile? {
-  require @columns.wishes.size == plan.wishes.size
-  claim (result is not none)
-    == (is_eligible(plan, @columns, @cells)
-      and is_readable(plan, @columns, @cells)
-      and every at in 0..plan.wishes.size { not is_odd(plan, self, at) })
-  claim if result is not none { has_figures(plan, @columns, @cells) }
-  claim if result is some(standings) {
-    standings.size == plan.wishes.size
-      and every at, standing in standings { stands_at(plan, @columns, @cells, at, standing) }
-  }
-
-  for wish in 0..plan.wishes.size {
-    if @has_odd_mark(plan, wish) { return none }
-  }
-
-  verdict = judge(plan, @columns, @cells) catch BadCell(_) { return none }
-  if verdict is :eligible(site) { site.standings } else { none }
-}
-
-pub fn Entry.repeats_header(self) -> Bool {
-  claim result == is_second_header(@header, @cells)
-
-  @header.is_repeated_by(@cells)
-}
-
 pub fn read(text: Str, plan: Brief, chosen_name: Text? = none) -> Candidates {
   // Valid CSV is refused only for a missing or repeated column, an unsound row or mixed marks.
   claim succeeds
@@ -335,5 +250,103 @@ pub proof fn row_order_is_ignored(plan: Brief, one: Str, other: Str) {
     has_each_row(a_sheet.rows, b_sheet.rows)
     has_each_row(b_sheet.rows, a_sheet.rows)
     finds_the_same(plan, columns, a_sheet.rows, b_sheet.rows, a, b)
+  }
+}
+
+// Whether a wish, given its position, would read a cell as a figure.
+spec fn has_figure_for(plan: Brief, at: Int, cell: Str) -> Bool {
+  plan.wishes.get(at) is some(wish) and wish.goal is :figure(_, _) and not cell.is_empty()
+}
+
+// Whether it would find different marks on a cell and on a rival's.
+spec fn would_mix(plan: Brief, at: Int, cell: Str, rival: Site) -> Bool {
+  has_figure_for(plan, at, cell)
+    and has_figure_for(plan, at, rival.cells.get(at) else "")
+    and mark_of(cell) != mark_at(rival.cells, at)
+}
+
+// No wish finds different marks on any two of the sites that are ranked.
+pub proof fn marks_are_never_mixed(
+  plan: Brief,
+  text: Str,
+  name: Text?,
+  a: Site,
+  b: Site,
+  at: Size,
+) {
+  claim if read(text, plan, name) returns found
+      and found.eligible.has(a)
+      and found.eligible.has(b) {
+    not would_mix(plan, at, a.cells.get(at) else "", b)
+  }
+
+  if read(text, plan, name) returns found
+      and found.eligible.has(a)
+      and found.eligible.has(b)
+      and read_sheet(text) returns sheet
+      and find_columns(sheet.header, plan) returns columns
+      and columns.wishes.get(at) is some(column) {
+    comes_from_checked_row(plan, columns, sheet.rows, found, a, at, column)
+    comes_from_checked_row(plan, columns, sheet.rows, found, b, at, column)
+    column_agrees(plan, columns, sheet, column)
+  }
+}
+
+// Nor can it judge the chosen site by a figure whose mark isn't a rival's, whatever the cells are
+// changed to.
+pub proof fn rivals_marks_are_never_mixed(
+  plan: Brief,
+  text: Str,
+  name: Text,
+  cells: List<Text>,
+  rival: Site,
+  at: Size,
+) {
+  claim if read(text, plan, name) returns found
+      and found.chosen is some(entry)
+      and found.eligible.has(rival)
+      and rival.name != name_of(entry.columns, entry.cells)
+      and can_judge(plan, Entry { ..entry, cells }, at) {
+    not would_mix(plan, at, cell_of(entry.columns.wishes, at, cells), rival)
+  }
+
+  if read(text, plan, name) returns found
+      and found.chosen is some(entry)
+      and found.eligible.has(rival)
+      and read_sheet(text) returns sheet
+      and find_columns(sheet.header, plan) returns columns
+      and columns.wishes.get(at) is some(column) {
+    comes_from_checked_row(plan, columns, sheet.rows, found, rival, at, column)
+    column_agrees(plan, columns, sheet, column)
+    others_mark_is_everyones(plan, sheet.rows, entry, column)
+    prove if rival.name != name_of(columns, entry.cells)
+        and has_figure_for(plan, at, rival.cells.get(at) else "") {
+      entry.others_marks.get(column) is some(some(mark)) and mark == mark_at(rival.cells, at)
+    }
+  }
+}
+
+// A figure that's written with the offered mark matches every other site's that's checked, whether
+// by a wish or only by a requirement.
+pub proof fn the_offered_mark_is_everyones(plan: Brief, text: Str, name: Text, column: Size) {
+  claim if read(text, plan, name) returns found
+      and found.chosen is some(entry)
+      and read_sheet(text) returns sheet
+      and entry.mark_for(column) returns mark {
+    every row in sheet.rows {
+      if name_of(entry.columns, row.cells) != name_of(entry.columns, entry.cells)
+          and is_checked(plan, entry.columns, row.cells, column) {
+        mark_at(row.cells, column) == mark
+      }
+    }
+  }
+
+  if read(text, plan, name) returns found
+      and found.chosen is some(entry)
+      and read_sheet(text) returns sheet
+      and find_columns(sheet.header, plan) returns columns
+      and column < sheet.header.names.size {
+    column_agrees(plan, columns, sheet, column)
+    others_mark_is_everyones(plan, sheet.rows, entry, column)
   }
 }

@@ -1,7 +1,9 @@
 // Finds the column that each line of the wishes file names.
+import unicode
 import ./brief { Brief }
 import ./goal { Label }
 import ./header { Header }
+import ./sheet { Row }
 
 // Where the brief's name, requirements and wishes are in a row.
 pub data Columns { name: Size, requirements: List<Size>, wishes: List<Size> }
@@ -68,6 +70,11 @@ pub fn find_columns(header: Header, plan: Brief) -> Columns {
 }
 
 pub spec fn name_of(columns: Columns, row: [Text]) -> Str { row.get(columns.name) else "" }
+
+// What two names have to share to be the same site's.
+pub spec fn name_key_of(columns: Columns, row: Row) -> Str {
+  unicode.name_key(name_of(columns, row.cells))
+}
 
 // The cell that a requirement or a wish reads, given its position in the brief.
 pub spec fn cell_of(positions: [Size], at: Int, row: [Text]) -> Str {

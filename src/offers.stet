@@ -1,7 +1,7 @@
 // Works out what one cell of a site could be set to, for the site to be unbeaten.
 import unicode
 import ./brief { Brief, Requirement, Wish }
-import ./candidates { Entry }
+import ./entry { Entry, can_judge, is_odd }
 import ./goal { Aim, Condition, Label, Span, Step }
 import ./number { Number }
 import ./preference { Preference, Profile, Standing, beats }
@@ -388,9 +388,7 @@ pub proof fn like_values_fare_alike(
     // Each wish gives them the same standing, or refuses them both.
     prove every at in 0..plan.wishes.size { a.standing(plan, at) == b.standing(plan, at) }
 
-    prove every at in 0..plan.wishes.size {
-      candidates.can_judge(plan, a, at) == candidates.can_judge(plan, b, at)
-    }
+    prove every at in 0..plan.wishes.size { can_judge(plan, a, at) == can_judge(plan, b, at) }
 
     // So the rivals see no difference.
     prove (a_profile is none) == (b_profile is none)

@@ -1,7 +1,8 @@
 // Writes the layers, and the reason for each loss, for a person to read.
 import printf
 import ./brief { Brief }
-import ./candidates { Entry }
+import ./candidates
+import ./entry { Entry }
 import ./offers { Offer }
 import ./preference { beats, standing, ties }
 import ./ranges

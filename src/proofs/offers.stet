@@ -73,14 +73,14 @@ spec fn varies(plan: Brief, entry: Entry, column: Size, at: Int) -> Bool {
 // Whether each wish on the column can compare the site's figure with the other sites'.
 spec fn fits_marks(plan: Brief, entry: Entry, column: Size) -> Bool {
   every at in 0..plan.wishes.size {
-    not (varies(plan, entry, column, at) and candidates.is_odd(plan, entry, at))
+    not (varies(plan, entry, column, at) and is_odd(plan, entry, at))
   }
 }
 
 spec fn is_otherwise_ranked(plan: Brief, entry: Entry, column: Size) -> Bool {
   (every at in 0..plan.requirements.size { is_met_elsewhere(plan, entry, column, at) })
     and every at in 0..plan.wishes.size {
-      varies(plan, entry, column, at) or candidates.can_judge(plan, entry, at)
+      varies(plan, entry, column, at) or can_judge(plan, entry, at)
     }
 }
 
@@ -156,11 +156,11 @@ proof fn asks_the_right_question(
   }
 
   prove every at in 0..plan.wishes.size {
-    candidates.can_judge(plan, changed, at)
+    can_judge(plan, changed, at)
       == if varies(plan, entry, column, at) {
-        not candidates.is_odd(plan, changed, at)
+        not is_odd(plan, changed, at)
       } else {
-        candidates.can_judge(plan, entry, at)
+        can_judge(plan, entry, at)
       }
   }
 }
