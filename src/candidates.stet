@@ -1,4 +1,4 @@
-// Reads the candidate sites from CSV, and sets aside those that miss a requirement.
+// Takes a sites file through each step of reading it, and states what holds of the whole.
 import csv
 import unicode
 import ./bom
@@ -7,135 +7,24 @@ import ./columns { Columns, cell_of, find_columns, name_key_of, name_of }
 import ./entry { Entry, can_judge, find_entry, has_others_marks }
 import ./goal { Label }
 import ./header { is_second_header }
-import ./marks { has_one_mark, is_checked, mark_at, marks_agree, mixed_columns }
+import ./marks { has_one_mark, is_checked, mark_at, marks_agree }
 import ./ranking { Site }
+import ./screening {
+  BadSites, Sites, accounts_for, are_sound, has_name, is_by_name, is_listed_once, screen,
+  second_header,
+}
 import ./sheet { Problem, Row, Sheet, have_same_rows, read_sheet }
 import ./spreadsheet { mark_of }
-import ./verdict { Excluded, is_eligible, is_exclusion_of, is_readable, is_site_of, judge }
+import ./verdict { is_eligible, is_site_of }
 import ./warnings { warnings_for, warns_of }
 
 part proofs/candidates
 
-// `excluded` is in order of name. `chosen` is the site that was asked for by name, if there is one.
-pub data Candidates {
-  eligible: List<Site>,
-  excluded: List<Excluded>,
-  warnings: List<Text>,
-  chosen: Entry? = none,
-}
-
-// This has every problem that was found, so that they can be fixed in one go.
-pub data BadSites { problems: List<Problem> }
+// `chosen` is the site that was asked for by name, if there is one.
+pub data Candidates { sites: Sites, warnings: List<Text>, chosen: Entry? }
 
 fn one_problem(line: Int, message: Str) -> BadSites {
   BadSites { problems: [Problem { line, message }] }
-}
-
-fn second_header(line: Int) -> Problem { Problem { line, message: "this row repeats the header" } }
-
-// Whether the first `count` rows are complete and readable sites, each with a name of its own.
-spec fn are_sound(plan: Brief, columns: Columns, sheet: Sheet, count: Int) -> Bool {
-  opaque
-  count <= sheet.rows.size and every at in 0..count {
-    row = sheet.rows[at]
-    row.cells.size == sheet.header.names.size
-      and not is_second_header(sheet.header, row.cells)
-      and not name_of(columns, row.cells).is_empty()
-      and (every earlier in 0..at {
-        name_key_of(columns, sheet.rows[earlier]) != name_key_of(columns, row)
-      })
-      and is_readable(plan, columns, row.cells)
-  }
-}
-
-// The row is among the eligible sites once if it meets every requirement, and otherwise among the
-// ineligible ones once. It's never in both lists.
-spec fn is_listed_once(plan: Brief, columns: Columns, row: [Text], found: Candidates) -> Bool {
-  name = name_of(columns, row)
-  is_in = is_eligible(plan, columns, row)
-  found.eligible.count(site => site.name == name) == Int(is_in)
-    and found.excluded.count(site => site.name == name) == Int(not is_in)
-    and (every site in found.eligible { site.name != name or is_site_of(plan, columns, row, site) })
-    and every site in found.excluded {
-      site.name != name or is_exclusion_of(plan, columns, row, site)
-    }
-}
-
-spec fn has_name(columns: Columns, rows: [Row], name: Str) -> Bool {
-  any row in rows { name_of(columns, row.cells) == name }
-}
-
-// The two lists have each row once, and nothing else.
-spec fn accounts_for(plan: Brief, columns: Columns, rows: [Row], found: Candidates) -> Bool {
-  opaque
-  (every row in rows { is_listed_once(plan, columns, row.cells, found) })
-    and (every site in found.eligible { has_name(columns, rows, site.name) })
-    and every site in found.excluded { has_name(columns, rows, site.name) }
-}
-
-spec fn is_by_name(sites: [Excluded]) -> Bool {
-  every later in 0..sites.size {
-    every earlier in 0..later { sites[earlier].name <= sites[later].name }
-  }
-}
-
-fn screen(plan: Brief, columns: Columns, sheet: Sheet) -> Candidates {
-  proved require columns.wishes.size == plan.wishes.size
-  claim succeeds
-    == (are_sound(plan, columns, sheet, sheet.rows.size) and marks_agree(plan, columns, sheet))
-  claim if succeeds { accounts_for(plan, columns, sheet.rows, result) }
-  claim if succeeds { is_by_name(result.excluded) }
-
-  var found = Candidates { eligible: [], excluded: [], warnings: [] }
-  var problems = List<Problem>(), lines_by_name = Map<Text, Int>()
-  for at, Row { line, cells } in sheet.rows {
-    invariant problems.is_empty() == are_sound(plan, columns, sheet, at)
-    invariant if problems.is_empty() {
-      every done in 0..at { lines_by_name.has(name_key_of(columns, sheet.rows[done])) }
-    }
-
-    invariant every key, _ in lines_by_name {
-      any done in 0..at { name_key_of(columns, sheet.rows[done]) == key }
-    }
-
-    invariant if problems.is_empty() { accounts_for(plan, columns, sheet.rows[..at], found) }
-
-    if cells.size != sheet.header.names.size {
-      problems.push(Problem { line, message: "{csv.ErrorKind.wrong_cell_count.message()}" })
-      continue
-    }
-
-    if sheet.header.is_repeated_by(cells) {
-      problems.push(second_header(line))
-      continue
-    }
-
-    name = Label(cells[columns.name])
-    if name.text.is_empty() {
-      problems.push(Problem { line, message: "this site has no name" })
-    } else if lines_by_name.get(name.key) is some(first) {
-      problems.push(Problem { line, message: "`{name.text}` is already on line {first}" })
-    } else {
-      lines_by_name[name.key] = line
-      verdict = judge(plan, columns, cells) catch e {
-        problems.push(Problem { line, message: "{name.text}: {e.message}" })
-        continue
-      }
-
-      spec earlier = found
-      match take verdict {
-        :eligible(site) => found.eligible.push(site)
-        :excluded(site) => found.excluded.push(site)
-      }
-
-      proof if problems.is_empty() { add_row(plan, columns, sheet.rows, at, earlier, found) }
-    }
-  }
-
-  problems.extend(mixed_columns(sheet, plan, columns))
-  if not problems.is_empty() { fail BadSites { problems } }
-  found.excluded.sort_by(site => site.name[..])
-  found
 }
 
 // A second header that begins with byte order marks and then a quote isn't valid CSV. If that's
@@ -161,13 +50,13 @@ pub fn read(text: Str, plan: Brief, chosen_name: Text? = none) -> Candidates {
       and are_sound(plan, columns, sheet, sheet.rows.size)
       and marks_agree(plan, columns, sheet))
   claim if succeeds {
-    is_by_name(result.excluded) and ranking.have_own_names(result.eligible)
+    is_by_name(result.sites.excluded) and ranking.have_own_names(result.sites.eligible)
   }
 
   claim if succeeds {
     read_sheet(text) returns sheet
       and find_columns(sheet.header, plan) returns columns
-      and accounts_for(plan, columns, sheet.rows, result)
+      and accounts_for(plan, columns, sheet.rows, result.sites)
   }
 
   // The chosen site is the row with that name, and there's none only if no row has it.
@@ -204,7 +93,7 @@ pub fn read(text: Str, plan: Brief, chosen_name: Text? = none) -> Candidates {
   }
 
   claim if succeeds {
-    every site in result.eligible { site.standings.size == plan.wishes.size }
+    every site in result.sites.eligible { site.standings.size == plan.wishes.size }
   }
 
   sheet = read_sheet(text) catch e { fail invalid_csv(text, plan, e) }
@@ -212,10 +101,15 @@ pub fn read(text: Str, plan: Brief, chosen_name: Text? = none) -> Candidates {
     fail one_problem(sheet.header_line, e.message)
   }
 
-  var found = screen(plan, columns, sheet)
-  found.warnings = warnings_for(sheet, plan, columns)
-  if chosen_name is some(name) { found.chosen = find_entry(sheet, plan, columns, Label(name)) }
-  found
+  Candidates {
+    sites: screen(plan, columns, sheet),
+    warnings: warnings_for(sheet, plan, columns),
+    chosen: if chosen_name is some(name) {
+      find_entry(sheet, plan, columns, Label(name))
+    } else {
+      none
+    },
+  }
 }
 
 // Reordering the rows doesn't get a file refused.
@@ -238,7 +132,7 @@ pub proof fn row_order_is_never_refused(plan: Brief, one: Str, other: Str) {
 pub proof fn row_order_is_ignored(plan: Brief, one: Str, other: Str) {
   require have_same_rows(one, other)
   claim if read(one, plan) returns a and read(other, plan) returns b {
-    is_permutation(a.eligible, b.eligible) and a.excluded == b.excluded
+    is_permutation(a.sites.eligible, b.sites.eligible) and a.sites.excluded == b.sites.excluded
   }
 
   if read(one, plan) returns a
@@ -249,7 +143,7 @@ pub proof fn row_order_is_ignored(plan: Brief, one: Str, other: Str) {
     // Each file has every row of the other.
     has_each_row(a_sheet.rows, b_sheet.rows)
     has_each_row(b_sheet.rows, a_sheet.rows)
-    finds_the_same(plan, columns, a_sheet.rows, b_sheet.rows, a, b)
+    finds_the_same(plan, columns, a_sheet.rows, b_sheet.rows, a.sites, b.sites)
   }
 }
 
@@ -275,19 +169,19 @@ pub proof fn marks_are_never_mixed(
   at: Size,
 ) {
   claim if read(text, plan, name) returns found
-      and found.eligible.has(a)
-      and found.eligible.has(b) {
+      and found.sites.eligible.has(a)
+      and found.sites.eligible.has(b) {
     not would_mix(plan, at, a.cells.get(at) else "", b)
   }
 
   if read(text, plan, name) returns found
-      and found.eligible.has(a)
-      and found.eligible.has(b)
+      and found.sites.eligible.has(a)
+      and found.sites.eligible.has(b)
       and read_sheet(text) returns sheet
       and find_columns(sheet.header, plan) returns columns
       and columns.wishes.get(at) is some(column) {
-    comes_from_checked_row(plan, columns, sheet.rows, found, a, at, column)
-    comes_from_checked_row(plan, columns, sheet.rows, found, b, at, column)
+    comes_from_checked_row(plan, columns, sheet.rows, found.sites, a, at, column)
+    comes_from_checked_row(plan, columns, sheet.rows, found.sites, b, at, column)
     column_agrees(plan, columns, sheet, column)
   }
 }
@@ -304,7 +198,7 @@ pub proof fn rivals_marks_are_never_mixed(
 ) {
   claim if read(text, plan, name) returns found
       and found.chosen is some(entry)
-      and found.eligible.has(rival)
+      and found.sites.eligible.has(rival)
       and rival.name != name_of(entry.columns, entry.cells)
       and can_judge(plan, Entry { ..entry, cells }, at) {
     not would_mix(plan, at, cell_of(entry.columns.wishes, at, cells), rival)
@@ -312,11 +206,11 @@ pub proof fn rivals_marks_are_never_mixed(
 
   if read(text, plan, name) returns found
       and found.chosen is some(entry)
-      and found.eligible.has(rival)
+      and found.sites.eligible.has(rival)
       and read_sheet(text) returns sheet
       and find_columns(sheet.header, plan) returns columns
       and columns.wishes.get(at) is some(column) {
-    comes_from_checked_row(plan, columns, sheet.rows, found, rival, at, column)
+    comes_from_checked_row(plan, columns, sheet.rows, found.sites, rival, at, column)
     column_agrees(plan, columns, sheet, column)
     others_mark_is_everyones(plan, sheet.rows, entry, column)
     prove if rival.name != name_of(columns, entry.cells)

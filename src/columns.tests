@@ -1,13 +1,13 @@
 import ./candidates { cheap, load, problems }
 
 test "another column can name the sites" {
-  expect load("identify sites by id {cheap}", "price,id\n5,A\n").eligible[0].name == "A"
+  expect load("identify sites by id {cheap}", "price,id\n5,A\n").sites.eligible[0].name == "A"
 }
 
 test "a column that nothing reads may be repeated" {
   found =
     load(cheap, "site,price,{each("note,note", "note,Note", " , ", ",", "site,site")}\nA,1,x,y\n")
-  expect found.eligible.map(site => "{site.name}={site.cells[0]}") == ["A=1"]
+  expect found.sites.eligible.map(site => "{site.name}={site.cells[0]}") == ["A=1"]
 }
 
 test "a file of the wrong shape is refused" {

@@ -1,5 +1,6 @@
 import random
-import ./candidates { BadSites, Candidates, cheap, load, problems }
+import ./candidates { Candidates, cheap, load, problems }
+import ./screening { BadSites }
 
 fn some_boms(edit rng: random.Rng) -> Text { "\u{feff}".repeat(rng.below(4)) }
 
@@ -70,7 +71,7 @@ test "a second header adds its own message, and changes no other" (seed: u32) {
 test "a row with only some of the header's names is a site" {
   row = each("site,zone,x", "site,site,site", "zone,site,site", "sites,zone,zone", "site,zone,")
   found = load("identify sites by site wish s: site is not A prefer s", "site,zone,zone\n{row}\n")
-  expect found.eligible.size == 1
+  expect found.sites.eligible.size == 1
 }
 
 // What comes of a file, if `boms` are put in at one position.

@@ -55,17 +55,19 @@ fn answer(options: Options) -> Text {
   // The report is about all the sites that were read, and no others.
   claim before report.layers(plan, ranked, excluded) {
     any candidates.read(_, used, _) returned found {
-      used == plan and is_permutation(ranked.sites, found.eligible) and excluded == found.excluded
+      used == plan
+        and is_permutation(ranked.sites, found.sites.eligible)
+        and excluded == found.sites.excluded
     }
   }
 
   plan = read_brief(options.wishes)
   found = read_candidates(options.sites, plan, options.site)
   if options.site is some(name) and found.chosen is none { fail Failure.no_such_site(name) }
-  ranked = ranking.rank(plan.preference, take found.eligible)
+  ranked = ranking.rank(plan.preference, take found.sites.eligible)
   match found.chosen {
-    some(entry) => report.one_site(plan, ranked, found.excluded, entry)
-    none => report.layers(plan, ranked, found.excluded)
+    some(entry) => report.one_site(plan, ranked, found.sites.excluded, entry)
+    none => report.layers(plan, ranked, found.sites.excluded)
   }
 }
 

@@ -186,17 +186,17 @@ pub proof fn row_order_never_shows(plan: Brief, one: Str, other: Str) {
   require sheet.have_same_rows(one, other)
   claim if candidates.read(one, plan) returns a
       and candidates.read(other, plan) returns b
-      and ranking.rank(plan.preference, a.eligible) returns a_ranked
-      and ranking.rank(plan.preference, b.eligible) returns b_ranked
-      and layers(plan, a_ranked, a.excluded) returns report {
-    layers(plan, b_ranked, b.excluded) == report
+      and ranking.rank(plan.preference, a.sites.eligible) returns a_ranked
+      and ranking.rank(plan.preference, b.sites.eligible) returns b_ranked
+      and layers(plan, a_ranked, a.sites.excluded) returns report {
+    layers(plan, b_ranked, b.sites.excluded) == report
   }
 
   candidates.row_order_is_ignored(plan, one, other)
   if candidates.read(one, plan) returns a
       and candidates.read(other, plan) returns b
-      and ranking.rank(plan.preference, a.eligible) returns a_ranked
-      and ranking.rank(plan.preference, b.eligible) returns b_ranked {
+      and ranking.rank(plan.preference, a.sites.eligible) returns a_ranked
+      and ranking.rank(plan.preference, b.sites.eligible) returns b_ranked {
     ranking.the_same_winners_are_named(a_ranked, b_ranked)
   }
 }

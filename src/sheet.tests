@@ -2,23 +2,24 @@ import ./candidates { cheap, load, problems }
 
 test "a spreadsheet's export is read as it is" {
   found = load(cheap, "\u{feff}Site, PRICE\r\n\"Mill, east\", 5 \r\n,\r\n\r\nYard,2\r\n")
-  expect found.eligible.map(site => "{site.name}={site.cells[0]}") == ["Mill, east=5", "Yard=2"]
+  expect found.sites.eligible.map(site => "{site.name}={site.cells[0]}")
+    == ["Mill, east=5", "Yard=2"]
 }
 
 test "a no-break space is a space" {
   found =
     load("wish w: lowest price blanks last prefer w", "site,price\nA\u{a0},\u{a0}5\nB,\u{a0}\n")
-  expect found.eligible.map(site => "{site.name}={site.cells[0]}") == ["A=5", "B="]
+  expect found.sites.eligible.map(site => "{site.name}={site.cells[0]}") == ["A=5", "B="]
 }
 
 test "a blank row is skipped, however many cells it has" {
   found = load(cheap, "site,price,note\nA,1,\n{each("  ", ",", ", ,", ",,,,")}\nB,2,\n")
-  expect found.eligible.map(site => site.name) == ["A", "B"]
+  expect found.sites.eligible.map(site => site.name) == ["A", "B"]
 }
 
 test "a blank row above the header is skipped too" {
   found = load(cheap, "{each("", "  ", ",", ",,,,")}\nsite,price\nA,1\n")
-  expect found.eligible.map(site => site.name) == ["A"]
+  expect found.sites.eligible.map(site => site.name) == ["A"]
 }
 
 test "a misplaced quote stops the reading" {

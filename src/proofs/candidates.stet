@@ -1,37 +1,5 @@
-// Why each row is found once, and why the order of the rows doesn't change what's found.
+// Why the order of the rows doesn't change what's found, and why marks are never mixed.
 part of candidates
-
-proof fn add_row(
-  plan: Brief,
-  columns: Columns,
-  rows: [Row],
-  at: Size,
-  before: Candidates,
-  after: Candidates,
-) {
-  require at < rows.size, accounts_for(plan, columns, rows[..at], before)
-  require every earlier in 0..at {
-    name_of(columns, rows[earlier].cells) != name_of(columns, rows[at].cells)
-  }
-
-  require if is_eligible(plan, columns, rows[at].cells) {
-    after.eligible.last() is some(site)
-      and is_site_of(plan, columns, rows[at].cells, site)
-      and after.eligible == before.eligible + [site]
-      and after.excluded == before.excluded
-  } else {
-    after.excluded.last() is some(site)
-      and is_exclusion_of(plan, columns, rows[at].cells, site)
-      and after.excluded == before.excluded + [site]
-      and after.eligible == before.eligible
-  }
-
-  claim accounts_for(plan, columns, rows[..at + 1], after)
-
-  name = name_of(columns, rows[at].cells)
-  prove every site in before.eligible { site.name != name }
-  prove every site in before.excluded { site.name != name }
-}
 
 spec fn are_among(rows: [Row], others: [Row]) -> Bool {
   every row in rows {
@@ -44,13 +12,7 @@ proof fn has_each_row(rows: [Row], others: [Row]) {
   claim are_among(rows, others)
 }
 
-proof fn row_gives_one_site(
-  plan: Brief,
-  columns: Columns,
-  row: [Text],
-  a: Candidates,
-  b: Candidates,
-) {
+proof fn row_gives_one_site(plan: Brief, columns: Columns, row: [Text], a: Sites, b: Sites) {
   require is_listed_once(plan, columns, row, a), is_listed_once(plan, columns, row, b)
   claim every site in a.eligible { site.name != name_of(columns, row) or b.eligible.has(site) }
   claim every site in a.excluded { site.name != name_of(columns, row) or b.excluded.has(site) }
@@ -89,8 +51,8 @@ proof fn finds_no_more(
   columns: Columns,
   a_rows: [Row],
   b_rows: [Row],
-  a: Candidates,
-  b: Candidates,
+  a: Sites,
+  b: Sites,
 ) {
   require accounts_for(plan, columns, a_rows, a), accounts_for(plan, columns, b_rows, b)
   require are_among(b_rows, a_rows), are_among(a_rows, b_rows)
@@ -114,8 +76,8 @@ proof fn finds_the_same(
   columns: Columns,
   a_rows: [Row],
   b_rows: [Row],
-  a: Candidates,
-  b: Candidates,
+  a: Sites,
+  b: Sites,
 ) {
   require accounts_for(plan, columns, a_rows, a), accounts_for(plan, columns, b_rows, b)
   require are_among(b_rows, a_rows), are_among(a_rows, b_rows)
@@ -139,7 +101,7 @@ proof fn comes_from_checked_row(
   plan: Brief,
   columns: Columns,
   rows: [Row],
-  found: Candidates,
+  found: Sites,
   site: Site,
   at: Size,
   column: Size,
