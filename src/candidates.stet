@@ -1,9 +1,8 @@
 // Takes a sites file through each step of reading it, and states what holds of the whole.
 import csv
 import unicode
-import ./bom
 import ./brief { Brief }
-import ./columns { Columns, cell_of, find_columns, name_key_of, name_of }
+import ./columns { BadHeader, Columns, cell_of, find_columns, name_key_of, name_of }
 import ./entry { Entry, can_judge, find_entry, has_others_marks }
 import ./goal { Label }
 import ./header { is_second_header }
@@ -11,9 +10,8 @@ import ./marks { has_one_mark, is_checked, mark_at, marks_agree }
 import ./ranking { Site }
 import ./screening {
   BadSites, Sites, accounts_for, are_sound, has_name, is_by_name, is_listed_once, screen,
-  second_header,
 }
-import ./sheet { Problem, Row, Sheet, have_same_rows, read_sheet }
+import ./sheet { Problem, Row, Sheet, have_same_rows, read_joined_at, read_sheet }
 import ./spreadsheet { mark_of }
 import ./verdict { is_eligible, is_site_of }
 import ./warnings { warnings_for, warns_of }
@@ -27,19 +25,14 @@ fn one_problem(line: Int, message: Str) -> BadSites {
   BadSites { problems: [Problem { line, message }] }
 }
 
-// A second header that begins with byte order marks and then a quote isn't valid CSV. If that's
-// the mistake, this reports the bad rows as if the marks weren't there.
+// If the mistake is a second header, the user is told that, along with any other bad rows. That
+// takes a file whose rows can be checked, so otherwise it's reported like any other mistake.
 fn invalid_csv(text: Str, plan: Brief, mistake: csv.ParseError) -> BadSites {
-  lines = text.split('\n')
-    .map(line => if bom.skip(line).starts_with("\"") { bom.skip(line) } else { line })
-  {
-    sheet = read_sheet(lines.join("\n"))
-    _ = screen(plan, find_columns(sheet.header, plan), sheet)
-  } catch e {
-    if e is BadSites(bad) and bad.problems.has(second_header(mistake.line)) { return bad }
-  }
-
-  one_problem(mistake.line, "{mistake.kind.message()}")
+  csv_problem = one_problem(mistake.line, "{mistake.kind.message()}")
+  sheet = read_joined_at(text, mistake.line) else return csv_problem
+  columns = find_columns(sheet.header, plan) catch BadHeader(_) { return csv_problem }
+  _ = screen(plan, columns, sheet) catch bad_rows { return bad_rows }
+  panic("a second header is always refused")
 }
 
 pub fn read(text: Str, plan: Brief, chosen_name: Text? = none) -> Candidates {

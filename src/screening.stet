@@ -17,10 +17,6 @@ pub data Sites { eligible: List<Site>, excluded: List<Excluded> }
 // This has every problem that was found, so that they can be fixed in one go.
 pub data BadSites { problems: List<Problem> }
 
-pub fn second_header(line: Int) -> Problem {
-  Problem { line, message: "this row repeats the header" }
-}
-
 // Whether the first `count` rows are complete and readable sites, each with a name of its own.
 pub spec fn are_sound(plan: Brief, columns: Columns, sheet: Sheet, count: Int) -> Bool {
   opaque
@@ -94,7 +90,7 @@ pub fn screen(plan: Brief, columns: Columns, sheet: Sheet) -> Sites {
     }
 
     if sheet.header.is_repeated_by(cells) {
-      problems.push(second_header(line))
+      problems.push(Problem { line, message: "this row repeats the header" })
       continue
     }
 

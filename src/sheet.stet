@@ -73,6 +73,17 @@ pub fn read_sheet(text: Str) -> Sheet {
   Sheet { header_line: first.line, header: Header(first.cells), rows }
 }
 
+// A file that was joined on may begin with byte order marks and then a quote, which isn't valid CSV
+// in the middle of another. This reads the text with such byte order marks taken out. It's none
+// unless that makes it valid, with a second header on the given line.
+pub fn read_joined_at(text: Str, line_number: Int) -> Sheet? {
+  lines = text.split('\n')
+    .map(line => if bom.skip(line).starts_with("\"") { bom.skip(line) } else { line })
+  sheet = read_sheet(lines.join("\n")) catch csv.ParseError(_) { return none }
+  row = try sheet.rows.first_where(row => row.line == line_number)
+  if sheet.header.is_repeated_by(row.cells) { sheet } else { none }
+}
+
 // Whether two files have the same header and the same rows, in any order.
 pub spec fn have_same_rows(one: Str, other: Str) -> Bool {
   read_sheet(one) returns a
