@@ -81,7 +81,7 @@ fn Entry.has_odd_mark(self, plan: Brief, wish: Size) -> Bool {
   claim result == is_odd(plan, self, wish)
 
   cell = @wish_cell(wish)
-  plan.wishes[wish].goal is :figure(_, _)
+  plan.wishes[wish].goal.reads_figures()
     and not cell.is_empty()
     and @others_marks[@columns.wishes[wish]] is some(mark)
     and mark_of(cell) != mark

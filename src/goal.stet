@@ -62,6 +62,35 @@ pub type Condition =
   | one_of(List<Label>)
   | none_of(List<Label>)
 
+// A wish or a requirement reads its cell either as a figure, or as a value that it may list.
+pub fn Goal.reads_figures(self) -> Bool {
+  match self {
+    :figure(_, _) => true
+    :label(_) => false
+  }
+}
+
+pub fn Condition.reads_figures(self) -> Bool {
+  match self {
+    :within(_) | :above(_) | :below(_) => true
+    :one_of(_) | :none_of(_) => false
+  }
+}
+
+pub fn Goal.listed(self) -> List<Label> {
+  match self {
+    :figure(_, _) => []
+    :label(tiers) => tiers.listed.flat_map(tier => tier)
+  }
+}
+
+pub fn Condition.listed(self) -> List<Label> {
+  match self {
+    :within(_) | :above(_) | :below(_) => []
+    :one_of(labels) | :none_of(labels) => labels
+  }
+}
+
 pub type Unlisted {}
 
 // This is behind every standing that a filled cell can have.

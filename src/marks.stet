@@ -2,22 +2,10 @@
 import ./brief { Brief }
 import ./columns { Columns, name_of }
 import ./header { Header, is_second_header }
+import ./reading { reading_of, requires_figure, wishes_for_figure }
 import ./sheet { Problem, Row, Sheet }
 import ./spreadsheet { Mark, mark_of }
 import ./verdict { is_eligible, meets_all }
-
-spec fn requires_figure(plan: Brief, columns: Columns, column: Int) -> Bool {
-  any at, requirement in plan.requirements {
-    columns.requirements.get(at) == column
-      and requirement.condition is :within(_) | :above(_) | :below(_)
-  }
-}
-
-spec fn wishes_for_figure(plan: Brief, columns: Columns, column: Int) -> Bool {
-  any at, wish in plan.wishes {
-    columns.wishes.get(at) == column and wish.goal is :figure(_, _)
-  }
-}
 
 // Whether a row has a figure in a column that's read as one. An ineligible site's wishes don't
 // count.
@@ -55,29 +43,6 @@ pub spec fn has_only_sites(sheet: Sheet) -> Bool {
   every row in sheet.rows { is_site_row(sheet.header, row.cells) }
 }
 
-fn is_required_figure(plan: Brief, columns: Columns, column: Size) -> Bool {
-  claim result == requires_figure(plan, columns, column)
-
-  for at, requirement in plan.requirements {
-    if columns.requirements[at] == column
-        and requirement.condition is not :one_of(_) | :none_of(_) {
-      return true
-    }
-  }
-
-  false
-}
-
-fn is_wished_figure(plan: Brief, columns: Columns, column: Size) -> Bool {
-  claim result == wishes_for_figure(plan, columns, column)
-
-  for at, wish in plan.wishes {
-    if columns.wishes[at] == column and wish.goal is :figure(_, _) { return true }
-  }
-
-  false
-}
-
 // Finds the first wanted site's row that has a figure in a column, in a cell that's checked as one.
 fn find_figure(
   sheet: Sheet,
@@ -90,12 +55,12 @@ fn find_figure(
     at < sheet.rows.size and is_site_row(sheet.header, sheet.rows[at].cells)
   }
 
-  is_required = is_required_figure(plan, columns, column)
-  if not is_required and not is_wished_figure(plan, columns, column) { return none }
+  reading = reading_of(plan, columns, column)
+  if not reading.as_figures() { return none }
   sheet.rows.find_where(row => {
     row.cells.size == sheet.header.names.size
       and is_wanted(row.cells)
-      and (is_required or meets_all(plan, columns, row.cells))
+      and (reading.is_required_figure or meets_all(plan, columns, row.cells))
       and spreadsheet.is_figure(row.cells[column])
       and not sheet.header.is_repeated_by(row.cells)
   })

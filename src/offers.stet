@@ -1,6 +1,6 @@
 // Works out what one cell of a site could be set to, for the site to be unbeaten.
 import unicode
-import ./brief { Brief, Requirement, Wish }
+import ./brief { Brief }
 import ./entry { Entry, can_judge, is_odd }
 import ./goal { Aim, Condition, Label, Span, Step }
 import ./number { Number }
@@ -8,6 +8,7 @@ import ./preference { Preference, Profile, Standing, beats }
 import ./preference as order
 import ./ranges { covers }
 import ./ranking { Site }
+import ./reading { is_listed, is_read_as_figures, is_read_as_values, reading_of }
 import ./spreadsheet { Mark }
 import ./verdict
 
@@ -20,39 +21,6 @@ pub data Values { listed: List<Text>, any_unlisted: Bool }
 
 // `spans` is lowest first. `points` has the figures that their ends should be put in terms of.
 pub data Figures { spans: List<Span>, points: Set<i128> }
-
-// The values that any line lists for a column, with their repeats.
-fn listed_values(plan: Brief, entry: Entry, column: Size) -> List<Label> {
-  claim every key: Text {
-    goal.is_among(result, key) == is_listed(plan, entry, column, key)
-  }
-
-  var labels = List<Label>()
-  for at, requirement in plan.requirements {
-    invariant every key: Text {
-      goal.is_among(labels, key) == is_required(plan.requirements[..at], entry, column, key)
-    }
-
-    if entry.columns.requirements[at] == column
-        and requirement.condition is :one_of(listed) | :none_of(listed) {
-      labels.extend(listed)
-    }
-  }
-
-  for at, wish in plan.wishes {
-    invariant every key: Text {
-      goal.is_among(labels, key)
-        == (is_required(plan.requirements, entry, column, key)
-          or is_wished(plan.wishes[..at], entry, column, key))
-    }
-
-    if entry.columns.wishes[at] == column and wish.goal is :label(tiers) {
-      labels.extend(tiers.listed.flat_map(tier => tier))
-    }
-  }
-
-  labels
-}
 
 // No line can tell one unlisted value from another, so this one stands for them all.
 fn an_unlisted_value(labels: [Label]) -> Text {
@@ -96,8 +64,7 @@ fn would_do(plan: Brief, entry: Entry, rivals: [Site], column: Size, value: Str)
 }
 
 // Tries each value in the cell.
-fn values(plan: Brief, entry: Entry, rivals: [Site], column: Size) -> Values {
-  labels = distinct(listed_values(plan, entry, column))
+fn values(plan: Brief, entry: Entry, rivals: [Site], column: Size, labels: [Label]) -> Values {
   listed = labels
     .filter(label => would_do(plan, entry, rivals, column, label.text))
     .map(label => label.text)
@@ -248,57 +215,20 @@ fn figures(preference: Preference, question: Question, rivals: [Site]) -> Figure
   Figures { spans: ranges.gaps(ruled_out), points: all_points }
 }
 
-// How the lines of the wishes file read a column.
-data Reading { as_figures: Bool, as_values: Bool }
-
-spec fn is_read(plan: Brief, entry: Entry, column: Size, as_values: Bool) -> Bool {
-  (any at, requirement in plan.requirements {
-    entry.columns.requirements.get(at) == column
-      and (requirement.condition is :one_of(_) | :none_of(_)) == as_values
-  })
-    or any at, wish in plan.wishes {
-      entry.columns.wishes.get(at) == column and (wish.goal is :label(_)) == as_values
-    }
-}
-
-fn reading_of(plan: Brief, entry: Entry, column: Size) -> Reading {
-  claim result.as_figures == is_read(plan, entry, column, as_values: false)
-  claim result.as_values == is_read(plan, entry, column, as_values: true)
-
-  var reading = Reading { as_figures: false, as_values: false }
-  for at, requirement in plan.requirements {
-    if entry.columns.requirements[at] != column { continue }
-    match requirement.condition {
-      :within(_) | :above(_) | :below(_) => reading.as_figures = true
-      :one_of(_) | :none_of(_) => reading.as_values = true
-    }
-  }
-
-  for at, wish in plan.wishes {
-    if entry.columns.wishes[at] != column { continue }
-    match wish.goal {
-      :figure(_, _) => reading.as_figures = true
-      :label(_) => reading.as_values = true
-    }
-  }
-
-  reading
-}
-
 // This is none if nothing reads the column. `rivals` has to be all the other eligible sites, since
 // one that this site beats now may beat it once the cell has changed.
 pub fn for_column(plan: Brief, entry: Entry, rivals: [Site], column: Size) -> Offer? {
-  spec has_figures = is_read(plan, entry, column, as_values: false)
-  spec has_values = is_read(plan, entry, column, as_values: true)
-  claim (result is not none) == (has_figures or has_values)
+  spec as_figures = is_read_as_figures(plan, entry.columns, column)
+  spec as_values = is_read_as_values(plan, entry.columns, column)
+  claim (result is not none) == (as_figures or as_values)
   claim if result is some(offer) {
-    (offer is :not_worked_out) == (column == entry.columns.name or (has_figures and has_values))
+    (offer is :not_worked_out) == (column == entry.columns.name or (as_figures and as_values))
   }
 
   // A listed value is offered exactly if it would do. One that's unlisted stands for the others.
   claim if result is some(:values(found)) {
-    labels = distinct(listed_values(plan, entry, column))
-    not has_figures
+    labels = distinct(reading_of(plan, entry.columns, column).listed)
+    not as_figures
       and found.listed
         == labels
           .filter(label => would_do(plan, entry, rivals, column, label.text))
@@ -309,13 +239,19 @@ pub fn for_column(plan: Brief, entry: Entry, rivals: [Site], column: Size) -> Of
   }
 
   claim if result is some(:figures(found, mark)) {
-    not has_values and ranges.are_separate(found.spans) and mark == entry.mark_for(column)
+    not as_values and ranges.are_separate(found.spans) and mark == entry.mark_for(column)
   }
 
-  Reading { as_figures, as_values } = reading_of(plan, entry, column)
-  if not as_figures and not as_values { return none }
-  if column == entry.columns.name or (as_figures and as_values) { return :not_worked_out }
-  if as_values { return :values(values(plan, entry, rivals, column)) }
+  reading = reading_of(plan, entry.columns, column)
+  if not reading.as_figures() and not reading.as_values { return none }
+  if column == entry.columns.name or (reading.as_figures() and reading.as_values) {
+    return :not_worked_out
+  }
+
+  if reading.as_values {
+    return :values(values(plan, entry, rivals, column, distinct(reading.listed)))
+  }
+
   mark = entry.mark_for(column)
   question = question_for(plan, entry, column)
     else return :figures(Figures { spans: [], points: Set() }, mark)
@@ -359,10 +295,10 @@ pub proof fn like_values_fare_alike(
   other: Str,
 ) {
   require entry.columns.wishes.size == plan.wishes.size, not one.is_empty(), not other.is_empty()
-  require not is_read(plan, entry, column, as_values: false)
+  require not is_read_as_figures(plan, entry.columns, column)
   require unicode.name_key(one) == unicode.name_key(other)
-    or not (is_listed(plan, entry, column, unicode.name_key(one))
-      or is_listed(plan, entry, column, unicode.name_key(other)))
+    or not (is_listed(plan, entry.columns, column, unicode.name_key(one))
+      or is_listed(plan, entry.columns, column, unicode.name_key(other)))
   claim if entry.with_cell(column, one) returns a
       and entry.with_cell(column, other) returns b
       and (every at in 0..plan.wishes.size {

@@ -12,6 +12,9 @@ fn label_warnings(sheet: Sheet, column: Label, at: Size, labels: [Label]) -> Lis
     lookalike.is_warned_of(column, row.cells.get(at) else "", labels, result)
   }
 
+  // This is only for speed. It saves going through a column for a line about figures.
+  if labels.is_empty() { return [] }
+
   cells = sheet.rows.map(row => row.cells[at])
   seen = Set.of(cells.map(cell => Label(cell).key))
   unseen = labels
@@ -57,9 +60,8 @@ pub fn warnings_for(sheet: Sheet, plan: Brief, columns: Columns) -> List<Text> {
       warns_for_requirements(plan.requirements[..at], columns, row.cells, warnings)
     }
 
-    if requirement.condition is :one_of(labels) | :none_of(labels) {
-      warnings.extend(label_warnings(sheet, requirement.column, columns.requirements[at], labels))
-    }
+    labels = requirement.condition.listed()
+    warnings.extend(label_warnings(sheet, requirement.column, columns.requirements[at], labels))
   }
 
   for at, wish in plan.wishes {
@@ -71,10 +73,7 @@ pub fn warnings_for(sheet: Sheet, plan: Brief, columns: Columns) -> List<Text> {
       warns_for_wishes(plan.wishes[..at], columns, row.cells, warnings)
     }
 
-    if wish.goal is :label(tiers) {
-      labels = tiers.listed.flat_map(tier => tier)
-      warnings.extend(label_warnings(sheet, wish.column, columns.wishes[at], labels))
-    }
+    warnings.extend(label_warnings(sheet, wish.column, columns.wishes[at], wish.goal.listed()))
   }
 
   distinct = Set.of(warnings).keys()

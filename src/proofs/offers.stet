@@ -132,7 +132,7 @@ proof fn asks_the_right_question(
   require entry.columns.wishes.size == plan.wishes.size
   require is_changed(entry, column, cell, changed), not cell.is_empty()
   require spreadsheet.parse(cell) returns parsed and parsed == figure
-  require not is_read(plan, entry, column, as_values: true)
+  require not is_read_as_values(plan, entry.columns, column)
   claim if changed.profile(plan) returns profile
       and question_for(plan, entry, column) returns asked {
     (profile is not none)
@@ -163,25 +163,4 @@ proof fn asks_the_right_question(
         can_judge(plan, entry, at)
       }
   }
-}
-
-spec fn is_required(lines: [Requirement], entry: Entry, column: Size, key: Str) -> Bool {
-  any at, line in lines {
-    entry.columns.requirements.get(at) == column
-      and line.condition is :one_of(labels) | :none_of(labels)
-      and goal.is_among(labels, key)
-  }
-}
-
-spec fn is_wished(lines: [Wish], entry: Entry, column: Size, key: Str) -> Bool {
-  any at, line in lines {
-    entry.columns.wishes.get(at) == column
-      and line.goal is :label(tiers)
-      and goal.is_listed(tiers, key)
-  }
-}
-
-// Whether any line lists a value for the column.
-spec fn is_listed(plan: Brief, entry: Entry, column: Size, key: Str) -> Bool {
-  is_required(plan.requirements, entry, column, key) or is_wished(plan.wishes, entry, column, key)
 }
