@@ -17,33 +17,6 @@ spec fn decides(preference: Preference, winner: [Standing], loser: [Standing], w
   }
 }
 
-// Returns the wishes in the order that they're written, or none of them if `winner` doesn't win.
-pub fn deciding_wishes(
-  preference: Preference,
-  winner: [Standing],
-  loser: [Standing],
-) -> List<Size> {
-  claim every wish: Size { result.has(wish) == decides(preference, winner, loser, wish) }
-
-  // Every loss has a reason, and each reason is a wish that the loser really is behind on.
-  claim beats(preference, winner, loser) == not result.is_empty()
-  claim every wish in result { standing(winner, wish) < standing(loser, wish) }
-
-  if preference.compare(winner, loser) is not :wins { return [] }
-  match preference {
-    :wish(wish) => [wish]
-    :equal(first, second) => {
-      var wishes = deciding_wishes(first, winner, loser)
-      for wish in deciding_wishes(second, winner, loser) { wishes.push_unique(wish) }
-      wishes
-    }
-    :ranked(first, second) => {
-      wishes = deciding_wishes(first, winner, loser)
-      if wishes.is_empty() { deciding_wishes(second, winner, loser) } else { wishes }
-    }
-  }
-}
-
 // A tied wish doesn't count, and among priorities only the first that isn't a tie does.
 spec fn counts(preference: Preference, a: [Standing], b: [Standing], wish: Int) -> Bool {
   match preference {
@@ -63,6 +36,11 @@ pub fn counted_wishes(preference: Preference, a: [Standing], b: [Standing]) -> L
   claim every wish: Size { result.count_of(wish) == Int(counts(preference, a, b, wish)) }
   claim result.is_empty() == ties(preference, a, b)
   claim every wish in result { standing(a, wish) != standing(b, wish) }
+
+  // If the site loses, they're the wishes that decided.
+  claim if beats(preference, b, a) {
+    every wish: Size { result.has(wish) == decides(preference, b, a, wish) }
+  }
 
   // A site is behind on none of them exactly if it wins or ties. So a tradeoff has some each way.
   claim (every wish in result { standing(a, wish) < standing(b, wish) })

@@ -4,22 +4,17 @@ fn nested() -> Preference {
 }
 
 test "a higher priority decides alone" {
-  expect deciding_wishes(nested(), [0, 0, 9, 0], [1, 1, 1, 1]) == [0]
+  expect counted_wishes(nested(), [1, 1, 1, 1], each([0, 0, 9, 0], [2, 0, 0, 0])) == [0]
 }
 
 test "among equals, each wish that the winner is ahead on is named" {
-  expect deciding_wishes(nested(), [1, 0, 0, 0], [1, 1, 1, 1]) == [1, 2]
-  expect deciding_wishes(nested(), [1, 1, 1, 0], [1, 1, 1, 1]) == [3]
-}
-
-test "nothing decides a tie, a tradeoff or a loss" {
-  expect deciding_wishes(nested(), each([1, 1, 1, 1], [1, 0, 2, 0], [2, 0, 0, 0]), [1, 1, 1, 1])
-    == []
+  expect counted_wishes(nested(), [1, 1, 1, 1], [1, 0, 0, 0]) == [1, 2]
+  expect counted_wishes(nested(), [1, 1, 1, 1], [1, 1, 1, 0]) == [3]
 }
 
 test "a wish that's used twice is named once" {
   twice = Preference.equal(:ranked(:wish(0), :wish(1)), :ranked(:wish(0), :wish(2)))
-  expect deciding_wishes(twice, [0, 0, 0], [1, 1, 1]) == [0]
+  expect counted_wishes(twice, [1, 1, 1], [0, 0, 0]) == [0]
 }
 
 test "a loser's advantages are listed, but not its ties" {

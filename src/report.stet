@@ -33,21 +33,34 @@ fn contrast(plan: Brief, wishes: [Size], site: Site, other: Site) -> Text {
     .join(", ")
 }
 
+fn loses_to(plan: Brief, loser: Site, winner: Site) -> Text {
+  proved require beats(plan.preference, winner.standings, loser.standings)
+  spec lost = reasons.counted_wishes(plan.preference, loser.standings, winner.standings)
+  claim result == "loses to {winner.name} on {contrast(plan, lost, loser, winner)}"
+
+  // Every loss has a reason, and each reason is a wish that the loser really is behind on.
+  claim not lost.is_empty()
+  claim every wish in lost {
+    standing(winner.standings, wish) < standing(loser.standings, wish)
+  }
+
+  deciding = reasons.counted_wishes(plan.preference, loser.standings, winner.standings)
+  "loses to {winner.name} on {contrast(plan, deciding, loser, winner)}"
+}
+
 // Says why `loser` loses, and then anything that it had going for it.
 fn loss(plan: Brief, loser: Site, winner: Site) -> List<Text> {
   proved require beats(plan.preference, winner.standings, loser.standings)
   proved require loser.standings.size == plan.wishes.size
-  spec lost = reasons.deciding_wishes(plan.preference, winner.standings, loser.standings)
   spec gained =
     reasons.outranked_wishes(proof_only(plan.preference), winner.standings, loser.standings)
   claim result.size == if gained.is_empty() { 1 } else { 2 }
-  claim result[0] == "loses to {winner.name} on {contrast(plan, lost, loser, winner)}"
+  claim result[0] == loses_to(plan, loser, winner)
   claim if result.size == 2 {
     result[1] == "is better at a lower priority: {contrast(plan, gained, loser, winner)}"
   }
 
-  deciding = reasons.deciding_wishes(plan.preference, winner.standings, loser.standings)
-  var lines: List<Text> = ["loses to {winner.name} on {contrast(plan, deciding, loser, winner)}"]
+  var lines: List<Text> = [loses_to(plan, loser, winner)]
   outranked =
     reasons.outranked_wishes(proof_only(plan.preference), winner.standings, loser.standings)
   if not outranked.is_empty() {
@@ -103,9 +116,7 @@ fn rivalry(plan: Brief, site: Site, rival: Site) -> Text {
   claim if ties(plan.preference, site.standings, rival.standings) {
     result == "ties with {rival.name}"
   } else if beats(plan.preference, rival.standings, site.standings) {
-    gained.is_empty()
-      and not lost.is_empty()
-      and result == "loses to {rival.name} on {contrast(plan, lost, site, rival)}"
+    result == loses_to(plan, site, rival)
   } else {
     not gained.is_empty()
       and not lost.is_empty()
@@ -114,14 +125,16 @@ fn rivalry(plan: Brief, site: Site, rival: Site) -> Text {
           + "worse on {contrast(plan, lost, site, rival)}"
   }
 
-  counted = reasons.counted_wishes(plan.preference, site.standings, rival.standings)
-  better = counted.filter(wish => site.standings[wish] < rival.standings[wish])
-  worse = counted.filter(wish => site.standings[wish] > rival.standings[wish])
   match plan.preference.compare(site.standings, rival.standings) {
     :tie => "ties with {rival.name}"
-    :loses => "loses to {rival.name} on {contrast(plan, worse, site, rival)}"
-    :tradeoff => "trades with {rival.name}: better on {contrast(plan, better, site, rival)}; "
-      + "worse on {contrast(plan, worse, site, rival)}"
+    :loses => loses_to(plan, site, rival)
+    :tradeoff => {
+      counted = reasons.counted_wishes(plan.preference, site.standings, rival.standings)
+      better = counted.filter(wish => site.standings[wish] < rival.standings[wish])
+      worse = counted.filter(wish => site.standings[wish] > rival.standings[wish])
+      "trades with {rival.name}: better on {contrast(plan, better, site, rival)}; "
+        + "worse on {contrast(plan, worse, site, rival)}"
+    }
     :wins => panic("nothing beats a site in the top layer")
   }
 }
