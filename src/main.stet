@@ -4,6 +4,7 @@ import io
 import system
 import ./brief { Brief }
 import ./candidates { Candidates }
+import ./offers
 import ./ranking
 import ./report
 
@@ -66,7 +67,10 @@ fn answer(options: Options) -> Text {
   if options.site is some(name) and found.chosen is none { fail Failure.no_such_site(name) }
   ranked = ranking.rank(plan.preference, take found.sites.eligible)
   match found.chosen {
-    some(entry) => report.one_site(plan, ranked, found.sites.excluded, entry)
+    some(entry) => {
+      column_offers = offers.for_site(plan, entry, ranked.sites)
+      report.one_site(plan, ranked, found.sites.excluded, entry, column_offers)
+    }
     none => report.layers(plan, ranked, found.sites.excluded)
   }
 }

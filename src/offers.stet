@@ -15,6 +15,7 @@ import ./verdict
 part proofs/offers
 
 pub type Offer = not_worked_out | values(Values) | figures(Figures, Mark)
+pub data ColumnOffer { column: Text, offer: Offer }
 
 // `listed` is in byte order.
 pub data Values { listed: List<Text>, any_unlisted: Bool }
@@ -215,9 +216,8 @@ fn figures(preference: Preference, question: Question, rivals: [Site]) -> Figure
   Figures { spans: ranges.gaps(ruled_out), points: all_points }
 }
 
-// This is none if nothing reads the column. `rivals` has to be all the other eligible sites, since
-// one that this site beats now may beat it once the cell has changed.
-pub fn for_column(plan: Brief, entry: Entry, rivals: [Site], column: Size) -> Offer? {
+// This is none if nothing reads the column.
+fn for_column(plan: Brief, entry: Entry, rivals: [Site], column: Size) -> Offer? {
   spec as_figures = is_read_as_figures(plan, entry.columns, column)
   spec as_values = is_read_as_values(plan, entry.columns, column)
   claim (result is not none) == (as_figures or as_values)
@@ -256,6 +256,20 @@ pub fn for_column(plan: Brief, entry: Entry, rivals: [Site], column: Size) -> Of
   question = question_for(plan, entry, column)
     else return :figures(Figures { spans: [], points: Set() }, mark)
   :figures(figures(plan.preference, question, rivals), mark)
+}
+
+// Returns an offer for each column that's read, in the header's order. The rivals are all the other
+// eligible sites, since one that this site beats now may beat it once a cell has changed.
+pub fn for_site(plan: Brief, entry: Entry, eligible: [Site]) -> List<ColumnOffer> {
+  rivals = eligible.filter(site => site.name != entry.name())
+  var found = List<ColumnOffer>()
+  for at, name in entry.header.names {
+    if for_column(plan, entry, rivals, at) is some(offer) {
+      found.push(ColumnOffer { column: name.text, offer })
+    }
+  }
+
+  found
 }
 
 // A cell that isn't blank leaves the site unbeaten exactly if it's a figure in an offered range,

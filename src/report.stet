@@ -1,9 +1,9 @@
-// Writes the layers, and the reason for each loss, for a person to read.
+// Words what's been worked out for a person to read: the layers and each loss, or else one site.
 import printf
 import ./brief { Brief }
 import ./candidates
 import ./entry { Entry }
-import ./offers { Offer }
+import ./offers { ColumnOffer, Offer }
 import ./preference { beats, standing, ties }
 import ./ranges
 import ./ranking { Ranking, Site }
@@ -166,7 +166,13 @@ fn offered(offer: Offer) -> Text {
 }
 
 // What `--site` prints in place of the layers.
-pub fn one_site(plan: Brief, ranked: Ranking, excluded: [Excluded], entry: Entry) -> Text {
+pub fn one_site(
+  plan: Brief,
+  ranked: Ranking,
+  excluded: [Excluded],
+  entry: Entry,
+  column_offers: [ColumnOffer],
+) -> Text {
   var lines: List<Text> = [preference_line(plan), ""]
   if ranked.sites.find_where(site => site.name == entry.name()) is some(at) {
     lines += [layer_heading(ranked.places[at].layer), site_line(plan, ranked.sites[at])]
@@ -184,13 +190,7 @@ pub fn one_site(plan: Brief, ranked: Ranking, excluded: [Excluded], entry: Entry
   }
 
   lines += ["", "Unbeaten if just one cell is set to"]
-  rivals = ranked.sites.filter(site => site.name != entry.name())
-  for column, name in entry.header.names {
-    if offers.for_column(plan, entry, rivals, column) is some(offer) {
-      lines.push("  {name.text}: {offered(offer)}")
-    }
-  }
-
+  for ColumnOffer { column, offer } in column_offers { lines.push("  {column}: {offered(offer)}") }
   as_text(lines)
 }
 
