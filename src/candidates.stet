@@ -141,14 +141,14 @@ pub proof fn row_order_is_ignored(plan: Brief, one: Str, other: Str) {
 }
 
 // Whether a wish, given its position, would read a cell as a figure.
-spec fn has_figure_for(plan: Brief, at: Int, cell: Str) -> Bool {
+spec fn is_figure_for_wish(plan: Brief, at: Int, cell: Str) -> Bool {
   plan.wishes.get(at) is some(wish) and wish.goal is :figure(_, _) and not cell.is_empty()
 }
 
 // Whether it would find different marks on a cell and on a rival's.
 spec fn would_mix(plan: Brief, at: Int, cell: Str, rival: Site) -> Bool {
-  has_figure_for(plan, at, cell)
-    and has_figure_for(plan, at, rival.cells.get(at) else "")
+  is_figure_for_wish(plan, at, cell)
+    and is_figure_for_wish(plan, at, rival.cells.get(at) else "")
     and mark_of(cell) != mark_at(rival.cells, at)
 }
 
@@ -207,7 +207,7 @@ pub proof fn rivals_marks_are_never_mixed(
     column_agrees(plan, columns, sheet, column)
     others_mark_is_everyones(plan, sheet.rows, entry, column)
     prove if rival.name != name_of(columns, entry.cells)
-        and has_figure_for(plan, at, rival.cells.get(at) else "") {
+        and is_figure_for_wish(plan, at, rival.cells.get(at) else "") {
       entry.others_marks.get(column) is some(some(mark)) and mark == mark_at(rival.cells, at)
     }
   }

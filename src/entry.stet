@@ -7,7 +7,9 @@ import ./marks { has_only_sites, is_others_mark, others_mark }
 import ./preference { Profile, Standing }
 import ./sheet { Row, Sheet }
 import ./spreadsheet { Mark, mark_of }
-import ./verdict { BadCell, has_figures, is_eligible, is_readable, judge, standing_on, stands_at }
+import ./verdict {
+  BadCell, wishes_find_figures, is_eligible, is_readable, judge, standing_on, stands_at,
+}
 
 // One site's whole row, with what it takes to judge that again. `others_marks` has the mark of the
 // other sites' checked figures, for each column.
@@ -110,7 +112,7 @@ pub fn Entry.profile(self, plan: Brief) -> Profile? {
     == (is_eligible(plan, @columns, @cells)
       and is_readable(plan, @columns, @cells)
       and every at in 0..plan.wishes.size { not is_odd(plan, self, at) })
-  claim if result is not none { has_figures(plan, @columns, @cells) }
+  claim if result is not none { wishes_find_figures(plan, @columns, @cells) }
   claim if result is some(standings) {
     standings.size == plan.wishes.size
       and every at, standing in standings { stands_at(plan, @columns, @cells, at, standing) }

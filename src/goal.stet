@@ -131,8 +131,9 @@ pub fn figure_standing(aim: Aim, step: Step, value: Number) -> Standing {
   }
 }
 
-pub spec fn has_no_mark(low: Int, high: Int, marks: [i128]) -> Bool {
-  every mark in marks { mark < low or high < mark }
+// Whether none of these points on the number line is in the range from `low` to `high`.
+pub spec fn has_no_point(low: Int, high: Int, points: [i128]) -> Bool {
+  every point in points { point < low or high < point }
 }
 
 // The figures at which a site draws level with a standing, or stops being level with it. Between
@@ -140,7 +141,7 @@ pub spec fn has_no_mark(low: Int, high: Int, marks: [i128]) -> Bool {
 pub fn turning_points(aim: Aim, step: Step, standing: Standing) -> List<i128> {
   claim every low: Number {
     every high: Number {
-      if low <= high and has_no_mark(low, high, result) {
+      if low <= high and has_no_point(low, high, result) {
         order.is_same_side(
           figure_standing(aim, step, low),
           figure_standing(aim, step, high),

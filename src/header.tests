@@ -8,8 +8,8 @@ fn some_boms(edit rng: random.Rng) -> Text { "\u{feff}".repeat(rng.below(4)) }
 fn header_line(edit rng: random.Rng, take names: List<Text>) -> Text {
   rng.shuffle(edit names)
   cells = names.map(name => {
-    marked = some_boms(edit rng) + name
-    [marked, marked.upper_ascii(), " {marked} ", "\"{marked}\""][rng.below(4)]
+    cell = some_boms(edit rng) + name
+    [cell, cell.upper_ascii(), " {cell} ", "\"{cell}\""][rng.below(4)]
   })
 
   "{some_boms(edit rng)}{cells.join(",")}{["\n", "\r\n"][rng.below(2)]}"
@@ -76,9 +76,9 @@ test "a row with only some of the header's names is a site" {
 
 // What comes of a file, if `boms` are put in at one position.
 fn outcome_with(sites: Str, at: Size, boms: Size) -> (Candidates?, List<Text>) {
-  marked = "{sites[..at]}{"\u{feff}".repeat(boms)}{sites[at..]}"
+  with_boms = "{sites[..at]}{"\u{feff}".repeat(boms)}{sites[at..]}"
   wishes = "identify sites by site {cheap}"
-  (load(wishes, marked) catch BadSites(_) { none }, problems(wishes, marked))
+  (load(wishes, with_boms) catch BadSites(_) { none }, problems(wishes, with_boms))
 }
 
 test "wherever one byte order mark is overlooked, any number are" {

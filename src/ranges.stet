@@ -34,16 +34,17 @@ pub fn gaps(spans: [Span]) -> List<Span> {
   found
 }
 
-// Splits all figures into each mark by itself and the stretches between them, in no special order.
-// A mark that no cell could hold splits nothing.
-pub fn pieces(marks: [i128]) -> List<Span> {
+// Splits all figures into each point by itself and the stretches between them, in no special order.
+// A point that no cell could hold splits nothing.
+pub fn pieces(points: [i128]) -> List<Span> {
   claim every figure: Number { covers(result, figure) }
   claim every piece in result {
-    piece.low == piece.high or goal.has_no_mark(piece.low, piece.high, marks)
+    piece.low == piece.high or goal.has_no_point(piece.low, piece.high, points)
   }
 
-  points = marks.filter_map(mark => Number.of(mark)).map(mark => Span { low: mark, high: mark })
-  points + gaps(points)
+  singles =
+    points.filter_map(point => Number.of(point)).map(point => Span { low: point, high: point })
+  singles + gaps(singles)
 }
 
 // Each end has to be one of the points or next to one. It's put in terms of that point, so that a

@@ -7,7 +7,7 @@ test "the gaps are what's left by spans that overlap, nest or touch, in any orde
   expect gaps(spans([(1, largest), (-largest, 0)])) == []
 }
 
-test "each mark that a cell could hold is a piece by itself" {
+test "each point that a cell could hold is a piece by itself" {
   expect pieces([5, largest + 1, 1, 2, -largest]).sorted_by(piece => piece.low) == spans([
     (-largest, -largest),
     (-largest + 1, 0),

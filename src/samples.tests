@@ -7,7 +7,7 @@ pub const columns: List<Text> = ["miles", "acres", "price", "zone", "soil"]
 pub const labels: List<Text> = ["M2", "M1", "M1/M2", "4", "4.0"]
 pub const marks: List<Text> = ["", "$", "€", "£", "%"]
 
-pub fn has_figures(column: Size) -> Bool { column < 3 }
+pub fn is_figure_column(column: Size) -> Bool { column < 3 }
 
 // Every figure of a case is a small count of 10^`power`, so that ties are common.
 // Without an `identify` line, the sites' names come first.
@@ -84,8 +84,8 @@ fn Sampler.listing(edit self, words: [Text]) -> Text {
 }
 
 // Only a requirement can say `above` or `below`.
-fn Sampler.check(edit self, column: Size, is_required: Bool) -> (Check, Text) {
-  if not has_figures(column) {
+fn Sampler.check(edit self, column: Size, is_for_requirement: Bool) -> (Check, Text) {
+  if not is_figure_column(column) {
     chosen = @rng.sample(labels, @rng.between(1, 3))
     if @one_in(2) { return (:among(chosen), "is {@listing(chosen)}") }
     return (:not_among(chosen), "is not {@listing(chosen)}")
@@ -93,7 +93,7 @@ fn Sampler.check(edit self, column: Size, is_required: Bool) -> (Check, Text) {
 
   low = @grain() * @rng.between(-5, 2)
   high = low + @grain() * @rng.below(8)
-  match @rng.below(if is_required { 5 } else { 3 }) {
+  match @rng.below(if is_for_requirement { 5 } else { 3 }) {
     0 => (:at_least(low), "at least {@figure(low)}")
     1 => (:at_most(high), "at most {@figure(high)}")
     2 => (:between(low, high), "between {@figure(low)} and {@figure(high)}")
@@ -124,7 +124,7 @@ fn Sampler.kind(edit self, column: Size) -> (Kind, Text) {
     return (:meeting(check), "{name} {written}")
   }
 
-  if not has_figures(column) {
+  if not is_figure_column(column) {
     groups = @groups()
     return (:in_order(groups), "{name} is {groups.map(group => @listing(group)).join(" over ")}")
   }
@@ -140,7 +140,12 @@ fn Sampler.kind(edit self, column: Size) -> (Kind, Text) {
 fn Sampler.wish(edit self, name: Str) -> Wish {
   column = @rng.below(columns.size)
   (kind, words) = @kind(column)
-  step: Int? = if has_figures(column) and @one_in(3) { @grain() * @rng.between(1, 4) } else { none }
+  step: Int? = if is_figure_column(column) and @one_in(3) {
+    @grain() * @rng.between(1, 4)
+  } else {
+    none
+  }
+
   blanks_last = not @one_in(4)
   var written = "wish {name}: {words}"
   if step is some(size) { written += " in steps of {@figure(size)}" }
@@ -172,7 +177,7 @@ pub fn Sampler.rules(edit self) -> Rules {
 
 fn Sampler.cell(edit self, column: Size) -> Cell {
   if @one_in(8) { return Cell { value: :blank, written: "" } }
-  if has_figures(column) { return @figure_cell(@count(), copy @column_marks[column]) }
+  if is_figure_column(column) { return @figure_cell(@count(), copy @column_marks[column]) }
   label = labels[@rng.below(labels.size)]
   Cell { value: :label(label), written: @any_case(label) }
 }

@@ -98,7 +98,7 @@ pub spec fn is_readable(plan: Brief, columns: Columns, row: [Text]) -> Bool {
 }
 
 // Whether each wish about a figure finds a figure or a blank.
-pub spec fn has_figures(plan: Brief, columns: Columns, row: [Text]) -> Bool {
+pub spec fn wishes_find_figures(plan: Brief, columns: Columns, row: [Text]) -> Bool {
   every at, wish in plan.wishes {
     cell = cell_of(columns.wishes, at, row)
     wish.goal is :label(_) or cell.is_empty() or spreadsheet.parse(cell) returns _
@@ -110,7 +110,7 @@ pub spec fn is_site_of(plan: Brief, columns: Columns, row: [Text], site: Site) -
   site.name == name_of(columns, row)
     and site.cells.size == plan.wishes.size
     and site.standings.size == plan.wishes.size
-    and has_figures(plan, columns, row)
+    and wishes_find_figures(plan, columns, row)
     and every at, wish in plan.wishes {
       site.cells[at] == cell_of(columns.wishes, at, row)
         and standing_on(wish, site.cells[at]) returns standing
@@ -144,7 +144,7 @@ pub fn judge(plan: Brief, columns: Columns, row: [Text]) -> Verdict {
   claim succeeds == is_readable(plan, columns, row)
   claim if succeeds { (result is :eligible(_)) == is_eligible(plan, columns, row) }
   claim if succeeds and result is :eligible(site) { is_site_of(plan, columns, row, site) }
-  claim if succeeds and result is :eligible(_) { has_figures(plan, columns, row) }
+  claim if succeeds and result is :eligible(_) { wishes_find_figures(plan, columns, row) }
   claim if succeeds and result is :excluded(site) { is_exclusion_of(plan, columns, row, site) }
 
   name = row[columns.name]
@@ -166,6 +166,6 @@ pub fn judge(plan: Brief, columns: Columns, row: [Text]) -> Verdict {
   standings = List.filled_by(cells.size, at => standing_on(plan.wishes[at], cells[at]))
 
   // A wish about a figure gives a standing only to a figure or a blank.
-  prove has_figures(plan, columns, row)
+  prove wishes_find_figures(plan, columns, row)
   :eligible(Site { name, standings, cells })
 }

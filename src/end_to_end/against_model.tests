@@ -104,7 +104,7 @@ test "the offers match a plain model, in any order of rows and columns" (seed: u
         name = written.trim().trim_chars("\"")
         column = samples.columns.find(name) else continue
         if not model.is_read(rules, column) { continue }
-        offer = if samples.has_figures(column) {
+        offer = if samples.is_figure_column(column) {
           model.offered_figures(rules, lots, lot, column, sampler.power)
         } else {
           model.offered_values(rules, lots, lot, column)

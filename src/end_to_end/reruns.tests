@@ -7,7 +7,7 @@ import ../samples { Sampler }
 import ../spreadsheet
 
 // Reads an offer of figures as its user would.
-fn has_figure(offer: Str, figure: i128) -> Bool {
+fn is_in_offer(offer: Str, figure: i128) -> Bool {
   offer.split_text(", or ").any(range => range.split_text(" and ").all(end => {
     (words, some(last)) = end.cut_last(' ') else panic("`{end}` has only one word")
     match words {
@@ -56,7 +56,7 @@ fn figures_to_try(offer: Str, cells: [Text], others_mark: Str) -> List<(Text, Bo
   marked = figures
     .filter_map(figure => number.Number.of(figure))
     .map(figure => samples.marked(number.plain_text(figure), mark))
-  Set.of(printed + marked).keys().map(cell => (cell, has_figure(offer, spreadsheet.parse(cell))))
+  Set.of(printed + marked).keys().map(cell => (cell, is_in_offer(offer, spreadsheet.parse(cell))))
 }
 
 test "a rerun has the site in Layer 1 exactly if the cell was offered" (seed: u32) with scenarios {
@@ -76,7 +76,7 @@ test "a rerun has the site in Layer 1 exactly if the cell was offered" (seed: u3
       (name, some(offer)) = line.cut_text(": ") else panic("each line names a column")
       column = samples.columns.find(name) else panic("it's one of the sample's")
       others_mark = model.checked_figures(rules, lots[1..], column).first()?.mark else ""
-      tries = if samples.has_figures(column) {
+      tries = if samples.is_figure_column(column) {
         figures_to_try(offer, lots.map(lot => lot.cells[column].written), others_mark)
       } else {
         values_to_try(offer, wishes, column)

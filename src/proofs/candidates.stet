@@ -108,7 +108,7 @@ proof fn comes_from_checked_row(
 ) {
   require accounts_for(plan, columns, rows, found), found.eligible.has(site)
   require columns.wishes.get(at) == column
-  claim if has_figure_for(plan, at, site.cells.get(at) else "") {
+  claim if is_figure_for_wish(plan, at, site.cells.get(at) else "") {
     any row in rows {
       name_of(columns, row.cells) == site.name
         and is_checked(plan, columns, row.cells, column)
@@ -135,7 +135,7 @@ proof fn row_is_checked(
 ) {
   require is_eligible(plan, columns, row), is_site_of(plan, columns, row, site)
   require columns.wishes.get(at) == column
-  claim if has_figure_for(plan, at, site.cells.get(at) else "") {
+  claim if is_figure_for_wish(plan, at, site.cells.get(at) else "") {
     is_checked(plan, columns, row, column) and mark_at(row, column) == mark_at(site.cells, at)
   }
 }

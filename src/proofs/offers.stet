@@ -24,7 +24,7 @@ spec fn none_beats(preference: Preference, rivals: [Site], site: [Standing]) -> 
 spec fn turns_only_at(position: Position, rival: Standing, points: [i128]) -> Bool {
   every low: Number {
     every high: Number {
-      if low <= high and goal.has_no_mark(low, high, points) {
+      if low <= high and goal.has_no_point(low, high, points) {
         order.is_same_side(standing_at(position, low), standing_at(position, high), rival)
       }
     }
@@ -43,12 +43,12 @@ proof fn fares_alike(
     turns_only_at(positions[at], order.standing(rival, at), points)
   }
 
-  claim if low <= high and goal.has_no_mark(low, high, points) {
+  claim if low <= high and goal.has_no_point(low, high, points) {
     beats(preference, rival, standings_at(positions, low))
       == beats(preference, rival, standings_at(positions, high))
   }
 
-  if low <= high and goal.has_no_mark(low, high, points) {
+  if low <= high and goal.has_no_point(low, high, points) {
     order.margins_are_ignored(
       preference,
       rival,
