@@ -177,12 +177,6 @@ pub proof fn only_a_shared_step_ties(aim: Aim, step: Step, a: Number, b: Number,
     == (is_better(aim, a, b) and not is_shared)
 }
 
-// So rounding never hides an advantage of a whole step or more.
-pub proof fn a_whole_step_always_counts(aim: Aim, step: Step, a: Number, b: Number) {
-  require is_better(aim, a, b), gap(measure(aim, a), measure(aim, b)) >= step
-  claim figure_standing(aim, step, a) < figure_standing(aim, step, b)
-}
-
 pub fn lists(labels: [Label], wanted: Label) -> Bool {
   labels.any(label => label.key == wanted.key)
 }

@@ -5,7 +5,7 @@ import ./preference as order
 part proofs/ranking
 
 // `cells` has what the file says for each wish, to show to the user.
-pub data Site { name: Text, standings: Profile, cells: List<Text> = [] }
+pub data Site { name: Text, standings: Profile, cells: List<Text> }
 
 // Layer 0 is the top. `beaten_by` is the position of a better site in the layer just above.
 pub data Place { layer: Size, beaten_by: Size? }

@@ -1,6 +1,8 @@
 import random
 
-fn site(name: Str, standings: [Standing]) -> Site { Site { name, standings: copy standings } }
+fn site(name: Str, standings: [Standing]) -> Site {
+  Site { name, standings: copy standings, cells: [] }
+}
 
 fn Ranking.names(self) -> List<List<Text>> {
   @layers().map(layer => layer.map(at => @sites[at].name))

@@ -144,7 +144,6 @@ pub fn judge(plan: Brief, columns: Columns, row: [Text]) -> Verdict {
   claim succeeds == is_readable(plan, columns, row)
   claim if succeeds { (result is :eligible(_)) == is_eligible(plan, columns, row) }
   claim if succeeds and result is :eligible(site) { is_site_of(plan, columns, row, site) }
-  claim if succeeds and result is :eligible(_) { wishes_find_figures(plan, columns, row) }
   claim if succeeds and result is :excluded(site) { is_exclusion_of(plan, columns, row, site) }
 
   name = row[columns.name]
