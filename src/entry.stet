@@ -37,10 +37,9 @@ pub fn find_entry(sheet: Sheet, plan: Brief, columns: Columns, name: Label) -> E
   }
 
   row = try sheet.rows.first_where(row => Label(row.cells[columns.name]).key == name.key)
-  others_marks = List.filled_by(
-    sheet.header.names.size,
-    at => others_mark(sheet, plan, columns, at, row.cells[columns.name]),
-  )
+  own_name = row.cells[columns.name]
+  others_marks =
+    List.filled_by(sheet.header.names.size, at => others_mark(sheet, plan, columns, at, own_name))
   Entry { header: sheet.header, columns, cells: row.cells, others_marks }
 }
 

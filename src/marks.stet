@@ -119,6 +119,7 @@ pub spec fn is_others_mark(
   name: Str,
   mark: Mark?,
 ) -> Bool {
+  opaque
   if mark is some(found) {
     any row in rows {
       name_of(columns, row.cells) != name

@@ -37,9 +37,9 @@ pub fn counted_wishes(preference: Preference, a: [Standing], b: [Standing]) -> L
   claim result.is_empty() == ties(preference, a, b)
   claim every wish in result { standing(a, wish) != standing(b, wish) }
 
-  // If the site loses, they're the wishes that decided.
+  // If the site loses, they're the wishes that decided, and there's at least one.
   claim if beats(preference, b, a) {
-    every wish: Size { result.has(wish) == decides(preference, b, a, wish) }
+    not result.is_empty() and every wish: Size { result.has(wish) == decides(preference, b, a, wish) }
   }
 
   // A site is behind on none of them exactly if it wins or ties. So a tradeoff has some each way.

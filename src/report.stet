@@ -38,12 +38,6 @@ fn loses_to(plan: Brief, loser: Site, winner: Site) -> Text {
   spec lost = reasons.counted_wishes(plan.preference, loser.standings, winner.standings)
   claim result == "loses to {winner.name} on {contrast(plan, lost, loser, winner)}"
 
-  // Every loss has a reason, and each reason is a wish that the loser really is behind on.
-  claim not lost.is_empty()
-  claim every wish in lost {
-    standing(winner.standings, wish) < standing(loser.standings, wish)
-  }
-
   deciding = reasons.counted_wishes(plan.preference, loser.standings, winner.standings)
   "loses to {winner.name} on {contrast(plan, deciding, loser, winner)}"
 }
