@@ -111,7 +111,10 @@ pub fn Entry.profile(self, plan: Brief) -> Profile? {
     == (is_eligible(plan, @columns, @cells)
       and is_readable(plan, @columns, @cells)
       and every at in 0..plan.wishes.size { not is_odd(plan, self, at) })
+
+  // This follows from the claim above, but offers.the_right_figures_are_offered needs it as a step.
   claim if result is not none { wishes_find_figures(plan, @columns, @cells) }
+
   claim if result is some(standings) {
     standings.size == plan.wishes.size
       and every at, standing in standings { stands_at(plan, @columns, @cells, at, standing) }

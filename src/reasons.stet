@@ -39,7 +39,8 @@ pub fn counted_wishes(preference: Preference, a: [Standing], b: [Standing]) -> L
 
   // If the site loses, they're the wishes that decided, and there's at least one.
   claim if beats(preference, b, a) {
-    not result.is_empty() and every wish: Size { result.has(wish) == decides(preference, b, a, wish) }
+    not result.is_empty()
+      and every wish: Size { result.has(wish) == decides(preference, b, a, wish) }
   }
 
   // A site is behind on none of them exactly if it wins or ties. So a tradeoff has some each way.

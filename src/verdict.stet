@@ -164,7 +164,8 @@ pub fn judge(plan: Brief, columns: Columns, row: [Text]) -> Verdict {
   cells = columns.wishes.map(at => row[at])
   standings = List.filled_by(cells.size, at => standing_on(plan.wishes[at], cells[at]))
 
-  // A wish about a figure gives a standing only to a figure or a blank.
+  // A wish about a figure gives a standing only to a figure or a blank. This is part of
+  // `is_site_of`, whose proof takes much longer without it as a step.
   prove wishes_find_figures(plan, columns, row)
   :eligible(Site { name, standings, cells })
 }
