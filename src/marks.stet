@@ -2,7 +2,7 @@
 import ./brief { Brief }
 import ./columns { Columns, name_of }
 import ./header { Header, is_second_header }
-import ./reading { reading_of, requires_figure, wishes_for_figure }
+import ./reading { Reading, reading_of, requires_figure, wishes_for_figure }
 import ./sheet { Problem, Row, Sheet }
 import ./spreadsheet { Mark, mark_of }
 import ./verdict { is_eligible, meets_all }
@@ -48,20 +48,19 @@ fn find_figure(
   sheet: Sheet,
   plan: Brief,
   columns: Columns,
-  column: Size,
+  reading: Reading,
   is_wanted: fn([Text]) -> Bool,
 ) -> Size? {
   claim if result is some(at) {
     at < sheet.rows.size and is_site_row(sheet.header, sheet.rows[at].cells)
   }
 
-  reading = reading_of(plan, columns, column)
   if not reading.as_figures() { return none }
   sheet.rows.find_where(row => {
     row.cells.size == sheet.header.names.size
       and is_wanted(row.cells)
       and (reading.is_required_figure or meets_all(plan, columns, row.cells))
-      and spreadsheet.is_figure(row.cells[column])
+      and spreadsheet.is_figure(row.cells[reading.column])
       and not sheet.header.is_repeated_by(row.cells)
   })
 }
@@ -79,13 +78,15 @@ fn mixed_marks(sheet: Sheet, plan: Brief, columns: Columns, column: Size) -> Pro
     }
   }
 
-  // This is only for speed. It saves checking the requirements again in a column with no marks.
-  _ = try find_figure(sheet, plan, columns, column, row => mark_of(row[column]) is not :unmarked)
+  reading = reading_of(plan, columns, column)
 
-  first = sheet.rows[try find_figure(sheet, plan, columns, column, _ => true)]
+  // This is only for speed. It saves checking the requirements again in a column with no marks.
+  _ = try find_figure(sheet, plan, columns, reading, row => mark_of(row[column]) is not :unmarked)
+
+  first = sheet.rows[try find_figure(sheet, plan, columns, reading, _ => true)]
   mark = mark_of(first.cells[column])
   odd = sheet.rows[
-    try find_figure(sheet, plan, columns, column, row => mark_of(row[column]) != mark)
+    try find_figure(sheet, plan, columns, reading, row => mark_of(row[column]) != mark)
   ]
   name = sheet.header.names[column].text
   Problem {
@@ -139,6 +140,7 @@ pub fn others_mark(sheet: Sheet, plan: Brief, columns: Columns, column: Size, na
     is_others_mark(plan, columns, sheet.rows, column, name, result)
   }
 
-  at = try find_figure(sheet, plan, columns, column, row => row[columns.name] != name)
+  reading = reading_of(plan, columns, column)
+  at = try find_figure(sheet, plan, columns, reading, row => row[columns.name] != name)
   mark_of(sheet.rows[at].cells[column])
 }

@@ -6,6 +6,7 @@ import ./goal { Label }
 // `listed` has the values that any line lists, with their repeats, going by requirement and then by
 // wish.
 pub data Reading {
+  column: Size,
   is_required_figure: Bool,
   is_wished_figure: Bool,
   as_values: Bool,
@@ -58,6 +59,7 @@ pub spec fn is_listed(plan: Brief, columns: Columns, column: Int, key: Str) -> B
 }
 
 pub fn reading_of(plan: Brief, columns: Columns, column: Size) -> Reading {
+  claim result.column == column
   claim result.is_required_figure == requires_figure(plan, columns, column)
   claim result.is_wished_figure == wishes_for_figure(plan, columns, column)
   claim result.as_values == is_read_as_values(plan, columns, column)
@@ -67,28 +69,30 @@ pub fn reading_of(plan: Brief, columns: Columns, column: Size) -> Reading {
 
   var is_required_figure = false, is_wished_figure = false, as_values = false
   var listed = List<Label>()
-  for at, requirement in plan.requirements {
+  for at, position in columns.requirements {
     invariant every key: Text {
       goal.is_among(listed, key)
-        == a_requirement_lists(plan.requirements[..at], columns, column, key)
+        == a_requirement_lists(plan.requirements.first_items(at), columns, column, key)
     }
 
-    if columns.requirements[at] != column { continue }
+    if position != column { continue }
+    requirement = plan.requirements[at]
     if requirement.condition.reads_figures() { is_required_figure = true } else { as_values = true }
     listed.append(requirement.condition.listed())
   }
 
-  for at, wish in plan.wishes {
+  for at, position in columns.wishes {
     invariant every key: Text {
       goal.is_among(listed, key)
         == (a_requirement_lists(plan.requirements, columns, column, key)
-          or a_wish_lists(plan.wishes[..at], columns, column, key))
+          or a_wish_lists(plan.wishes.first_items(at), columns, column, key))
     }
 
-    if columns.wishes[at] != column { continue }
+    if position != column { continue }
+    wish = plan.wishes[at]
     if wish.goal.reads_figures() { is_wished_figure = true } else { as_values = true }
     listed.append(wish.goal.listed())
   }
 
-  Reading { is_required_figure, is_wished_figure, as_values, listed }
+  Reading { column, is_required_figure, is_wished_figure, as_values, listed }
 }
