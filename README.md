@@ -82,7 +82,7 @@ Each wish is `wish NAME:` and then one of these.
 | Wish | The better site has |
 |-|-|
 | `lowest price`, `highest acres` | the lower or the higher figure |
-| `acres around 40` | the figure nearer 40, on either side |
+| `acres around 40` | the figure nearer 40, on either side, so 35 and 45 tie |
 | `acres between 30 and 50`, `acres at least 30`, `acres at most 50` | the figure nearer that range. All those inside it tie |
 | `zoning is M2 over M1, MX over others` | the earlier value. Those joined by commas tie, and `others` is every value that isn't listed |
 | `sewer is yes`, `soil is not clay, peat` | one of those values, or none of them |
@@ -120,9 +120,9 @@ comment,** so that wish would read the column `Bldg`.
 
 ## The sites file
 
-The first row that isn't blank is the header, which names the columns. Blank rows are skipped. The
-first column names the sites, unless the wishes file says `identify sites by COLUMN`. A site's name
-can't be blank or repeated.
+The cells are separated by commas, and blank rows are skipped. The first row that isn't blank is the
+header, which names the columns. The first column names the sites, unless the wishes file says
+`identify sites by COLUMN`. A site's name can't be blank or repeated.
 
 A later row that has just the header's names, in any order, is a mistake. If you join two files,
 take out the second header, and check that the columns are in the same order. A header with other
@@ -287,28 +287,30 @@ and end before the report is worded. What they leave out is under "Only tested",
 
 **Only tested**
 
-- Tests alone check that the wishes file is parsed into what it says, such as the order of an `over`
-  list and how `and` and `then` group.
-- They check that names and values match whatever their case and the spaces around them, and that
-  byte order marks are overlooked at the start of a file and in a second header. The proofs take the
-  libraries' word for what's valid CSV, and how it's split, text is trimmed and case is ignored.
-- They check which forms of a figure are accepted, such as that `1,25` is refused and not read as
-  125, and which mark a cell has. All that the proofs say about marks relies on that.
-- They check that a whole file with marks or commas has the same layers and losses as without them.
-- They check how a text is split into words, and that the warnings are printed. They check that no
-  warning is wrong or repeated, or depends on the order of the rows, and that a value that no site
-  has gets one.
-- They check that making a change that `--site` offers, and rerunning, puts the site in Layer 1. The
-  proofs judge one changed row against a list of rivals, and don't say that the list has all the
-  other eligible sites, or that a rerun reads that same row.
-- Under `--site`, they check that the listed values that are offered are those that would do, and
-  wouldn't make the row repeat the header. They also check which mark an offer has if no other
-  site's figure counts, and that the order of the rows changes nothing.
-- They check the printed text, with or without `--site`: that each site, loss, rival and offer is
-  there, in order, with the right wishes' names and the right cells. That includes the ends of a
-  range, such as `above 32` or `at least $32`, and the `can't be judged` line.
-- They check the reading of the files, printing, exit codes and error messages, such as that a
-  second header gets just one.
+Tests check each of these, but none is proved.
+
+- The wishes file is parsed into what it says, such as the order of an `over` list and how `and` and
+  `then` group.
+- Names and values match whatever their case and the spaces around them. Byte order marks are
+  overlooked at the start of a file and in a second header. The proofs take the libraries' word for
+  what's valid CSV, and how it's split, text is trimmed and case is ignored.
+- Only the forms under "Figures" are accepted, so `1,25` is refused and not read as 125.
+- Each cell's mark is recognized. All that the proofs say about marks relies on that.
+- A whole file with marks or commas has the same layers and losses as it would without them.
+- A text is split into the right words, and the warnings are printed. No warning is wrong or
+  repeated, or depends on the order of the rows. A value that no site has gets one.
+- Making a change that `--site` offers, and rerunning, puts the site in Layer 1. The proofs judge
+  one changed row against a list of rivals. They don't say that the list has all the other eligible
+  sites, or that a rerun reads that same row.
+- The listed values that are offered are those that would do, and wouldn't make the row repeat the
+  header.
+- If no other site's figure counts in a column, an offer has the mark of the site's own figure.
+- Under `--site`, the order of the rows changes nothing.
+- The printed text, with or without `--site`, has each site, loss, rival and offer, in order, with
+  the right wishes' names and the right cells. That includes the ends of a range, such as `above 32`
+  or `at least $32`, and the `can't be judged` line.
+- The files are read and the answer is printed, with the right exit codes and error messages. For
+  example, a second header gets just one message.
 
 Two tests compare the command with a separate, plain version, on its whole report, its lookalikes
 and which rows it refuses. They draw every kind of wish and requirement at random, with decimals,
