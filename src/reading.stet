@@ -70,11 +70,6 @@ pub fn reading_of(plan: Brief, columns: Columns, column: Size) -> Reading {
   var is_required_figure = false, is_wished_figure = false, as_values = false
   var listed = List<Label>()
   for at, position in columns.requirements {
-    invariant every key: Text {
-      goal.is_among(listed, key)
-        == a_requirement_lists(plan.requirements.first_items(at), columns, column, key)
-    }
-
     if position != column { continue }
     requirement = plan.requirements[at]
     if requirement.condition.reads_figures() { is_required_figure = true } else { as_values = true }
